@@ -1,0 +1,21 @@
+# Notes
+
+## Open questions about the spec
+- **Is shrinkage linear or by volume?** It's taken as the share of its volume that the metal loses
+  as it cools, so the volume to fill is divided by `1 - shrinkage`. That asks for a little more
+  metal than multiplying by `1 + shrinkage` would. It applies to the sprues too.
+- **What is melt loss a share of?** It's taken as a share of the charge, so the weight to pour is
+  divided by `1 - loss`. Adding the loss on top would leave the pour short.
+- **Must a core lie inside the model?** The spec just subtracts cores, and one that's given as a
+  volume has no position. So each is subtracted whole. A core that sticks out of the model or
+  overlaps another takes away too much, and the user has to give only the part that displaces wax.
+
+## Rules that must always hold
+1. The metal that's left after melt loss and shrinkage fills the casting and every sprue.
+2. I'm never told to melt more than that takes, apart from rounding up the last digit.
+3. A mesh is measured only if each edge joins exactly two triangles that face the same way.
+   Otherwise I'm shown every bad edge, and no good one.
+4. Cores that use up the whole model are an error, however large the sprues are.
+5. A mesh's volume doesn't depend on where it sits, and a piece that's inside out never takes metal
+   away from the rest.
+6. A file or an option that can't be read gives me an error, and never a charge.
