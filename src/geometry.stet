@@ -13,3 +13,15 @@ pub data Triangle { a: Point, b: Point, c: Point, line: Int }
 pub fn Point.text(self) -> Text {
   "({billionths.text(@x)}, {billionths.text(@y)}, {billionths.text(@z)})"
 }
+
+// A side of a triangle, in the direction that the triangle's corners run.
+pub data Edge { from: Point, to: Point }
+
+pub fn Edge.reversed(self) -> Edge { Edge { from: @to, to: @from } }
+
+pub fn Triangle.edges(self) -> [Edge; 3] {
+  [Edge { from: @a, to: @b }, Edge { from: @b, to: @c }, Edge { from: @c, to: @a }]
+}
+
+// Returns true if two corners are the same point.
+pub fn Triangle.is_collapsed(self) -> Bool { @a == @b or @b == @c or @c == @a }

@@ -54,3 +54,7 @@ pub fn stl_text(triangles: [Triangle]) -> Text {
 
   text + "endsolid shape\n"
 }
+
+pub fn inside_out(triangles: [Triangle]) -> List<Triangle> {
+  triangles.map(triangle => Triangle { ..triangle, b: triangle.c, c: triangle.b })
+}
