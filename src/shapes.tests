@@ -1,6 +1,7 @@
 // Meshes for the tests to share.
 import ./billionths
 import ./geometry { Point, Triangle }
+import ./volume
 
 // A point, in whole units.
 pub fn point(x: Int, y: Int, z: Int) -> Point {
@@ -57,4 +58,13 @@ pub fn stl_text(triangles: [Triangle]) -> Text {
 
 pub fn inside_out(triangles: [Triangle]) -> List<Triangle> {
   triangles.map(triangle => Triangle { ..triangle, b: triangle.c, c: triangle.b })
+}
+
+// Moves each corner.
+pub fn moved(triangles: [Triangle], move: fn(Point) -> Point) -> List<Triangle> {
+  triangles.map(t => Triangle { a: move(t.a), b: move(t.b), c: move(t.c), line: t.line })
+}
+
+pub fn cubic_units(count: Int) -> volume.Volume {
+  volume.from_billionths(i128(count) * billionths.one)
 }

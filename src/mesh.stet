@@ -1,0 +1,45 @@
+// Decides whether a mesh can be measured, and measures it.
+import ./geometry { Triangle }
+import ./leaks { Leak, is_watertight }
+import ./volume { Volume, signed_specks }
+
+pub data Solid { volume: Volume, triangle_count: Size, collapsed_count: Size }
+
+pub type Refusal = leaky(List<Leak>) | no_volume
+
+// A triangle that has two corners at one point has no area, so it neither leaks nor seals a leak.
+// Exporters leave them at the poles of spheres.
+spec fn surface_of(triangles: [Triangle]) -> [Triangle] {
+  triangles.filter(t => t.a != t.b and t.b != t.c and t.c != t.a)
+}
+
+pub fn measure(triangles: [Triangle]) -> Solid {
+  claim (fails Refusal.leaky(_)) == not is_watertight(surface_of(triangles))
+  claim if succeeds {
+    result.volume.value() == signed_specks(surface_of(triangles)).abs()
+  }
+
+  claim if succeeds { result.volume.value() > 0 }
+
+  surface = triangles.filter(triangle => not triangle.is_collapsed())
+  found = leaks.find(surface)
+  if not found.is_empty() { fail Refusal.leaky(found) }
+
+  enclosed = volume.enclosed_by(surface).abs()
+  if enclosed.is_zero() { fail Refusal.no_volume }
+  Solid {
+    volume: enclosed,
+    triangle_count: surface.size,
+    collapsed_count: triangles.size - surface.size,
+  }
+}
+
+pub fn Refusal.message(self) -> Text {
+  match self {
+    :leaky(found) => {
+      edges = found.map(leak => "\n  {leak.message()}").join("")
+      "the mesh isn't watertight; it has {found.size.with_noun("bad edge", "bad edges")}:{edges}"
+    }
+    :no_volume => "the mesh encloses no volume"
+  }
+}
