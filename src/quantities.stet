@@ -1,0 +1,88 @@
+// The units and amounts that a user supplies. Each amount is a count of billionths, and any
+// further digits are rounded the way that asks for more metal.
+import ./billionths
+
+pub table LengthUnit | symbol: Str | micrometres: Int {
+  millimetre         | "mm"        | 1_000
+  centimetre         | "cm"        | 10_000
+  metre              | "m"         | 1_000_000
+  inch               | "in"        | 25_400
+}
+
+pub table WeightUnit | micrograms: Int {
+  g                  | 1_000_000
+  kg                 | 1_000_000_000
+  lb                 | 453_592_370
+}
+
+pub const hundred_percent = 100 * billionths.one
+
+pub type Positive = i128 where it > 0
+pub data Allowance { percent: Int } where 0 <= percent < hundred_percent
+pub data Density { amount: Positive, weight: WeightUnit, per_cubic: LengthUnit }
+pub data Sprue { length: Positive, diameter: Positive }
+pub data CoreVolume { cubic_units: Positive }
+
+fn read_positive(text: Str, rounding: Round) -> Positive? {
+  Positive.of(try billionths.parse(text, rounding))
+}
+
+pub LengthUnit is Shown, FromText {
+  misfit = "has to be mm, cm, m or in"
+
+  fn text(self) -> Text { @symbol }
+  fn read(text: Str) -> LengthUnit? { LengthUnit.all.first_where(unit => unit.symbol == text) }
+}
+
+// The % is required, since 0.05 that was meant as 5% would pour short.
+pub Allowance is Shown, FromText {
+  misfit = "has to be a percentage with its sign, such as 5%, from 0% to under 100%"
+
+  fn text(self) -> Text { "{billionths.text(@percent)}%" }
+
+  fn read(text: Str) -> Allowance? {
+    percent = try billionths.parse(try text.strip_suffix("%"), :ceiling)
+    if 0 <= percent < hundred_percent { Allowance { percent: Int(percent) } } else { none }
+  }
+}
+
+pub Density is Shown, FromText {
+  misfit = "has to be above 0 and have its unit, as in 8.8g/cm3, 8800kg/m3 or 0.318lb/in3"
+
+  fn text(self) -> Text {
+    "{billionths.text(@amount)} {@weight.name}/{@per_cubic.symbol}3"
+  }
+
+  fn read(text: Str) -> Density? {
+    (above, some(below)) = text.cut('/') else return none
+    per_cubic = try LengthUnit.read(try below.strip_suffix("3"))
+    for weight in WeightUnit.all {
+      number = above.strip_suffix(weight.name) else continue
+      amount = read_positive(number.trim_end(), :ceiling) else continue
+      return Density { amount, weight, per_cubic }
+    }
+
+    none
+  }
+}
+
+pub Sprue is Shown, FromText {
+  misfit = "has to be LENGTHxDIAMETER, both above 0, as in 120x10"
+
+  fn text(self) -> Text { "{billionths.text(@length)}x{billionths.text(@diameter)}" }
+
+  fn read(text: Str) -> Sprue? {
+    (length, some(diameter)) = text.cut('x') else return none
+    Sprue {
+      length: try read_positive(length, :ceiling),
+      diameter: try read_positive(diameter, :ceiling),
+    }
+  }
+}
+
+pub CoreVolume is Shown, FromText {
+  misfit = "has to be a number of cubic units, at least 0.000000001"
+
+  fn text(self) -> Text { billionths.text(@cubic_units) }
+  fn read(text: Str) -> CoreVolume? { CoreVolume { cubic_units: try read_positive(text, :floor) } }
+}

@@ -1,0 +1,30 @@
+test "an allowance needs its sign, and has to leave some metal" {
+  expect Allowance.read("4.5%") == Allowance { percent: 4_500_000_000 }
+  expect Allowance.read("0%") == Allowance { percent: 0 }
+  expect Allowance.read(each("0.05", "5", "%", "-1%", "100%", "99.9999999999%", "1e20%")) is none
+}
+
+test "a density needs its unit" {
+  expect Density.read("8.8g/cm3")
+    == Density { amount: 8_800_000_000, weight: :g, per_cubic: :centimetre }
+  expect Density.read("8800 kg/m3")
+    == Density { amount: 8_800_000_000_000, weight: :kg, per_cubic: :metre }
+  expect Density.read(".318lb/in3")
+    == Density { amount: 318_000_000, weight: :lb, per_cubic: :inch }
+  expect Density.read(each("8.8", "8.8g", "8.8g/cm", "8.8mg/cm3", "0g/cm3", "-1g/cm3", "g/cm3"))
+    is none
+}
+
+test "a sprue is a length and then a diameter" {
+  expect Sprue.read("120x9.5") == Sprue { length: 120_000_000_000, diameter: 9_500_000_000 }
+  expect Sprue.read(each("120", "120x", "x10", "0x10", "120x0", "-120x-10", "2x120x10")) is none
+}
+
+test "a core can't add metal" { expect CoreVolume.read(each("-5", "0", "5cm3")) is none }
+
+test "digits beyond the ninth place are rounded toward more metal" {
+  expect Allowance.read("1.0000000001%")?.percent == 1_000_000_001
+  expect Density.read("1.0000000001g/cm3")?.amount == 1_000_000_001
+  expect Sprue.read("1e-10x1e-10") == Sprue { length: 1, diameter: 1 }
+  expect CoreVolume.read("1.9999999999")?.cubic_units == 1_999_999_999
+}
