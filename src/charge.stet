@@ -1,0 +1,174 @@
+// Works out the charge. Nothing is rounded but each sprue's volume and the charge, and both go up.
+import big { Integer }
+import ./billionths
+import ./quantities { Allowance, Density, LengthUnit, Sprue, WeightUnit, hundred_percent }
+import ./volume { Volume, specks_per_cube }
+
+pub data Job {
+  model: Volume,
+  cores: List<Volume>,
+  sprues: List<Sprue>,
+  length_unit: LengthUnit,
+  weight_unit: WeightUnit,
+  density: Density,
+  shrinkage: Allowance,
+  melt_loss: Allowance,
+}
+
+// Volumes are in specks, and weights are in the job's unit.
+pub data Steps {
+  casting: Volume,
+  to_fill: Volume,
+  before_cooling: Fraction,
+  to_pour: Fraction,
+  charge_thousandths: Integer,
+}
+
+pub data CoresTooLarge { cores: Volume }
+
+// Pi, times 10^18 and rounded up.
+const pi_above = 3_141_592_653_589_793_239
+
+// A cylinder's volume, pi/4 * diameter^2 * length, rounded up to a whole speck.
+spec fn sprue_specks(sprue: Sprue) -> Int {
+  claim result > 0
+
+  divisor = 4_000_000_000_000_000_000
+  (6 * Int(sprue.diameter) * Int(sprue.diameter) * Int(sprue.length) * pi_above + divisor - 1)
+    / divisor
+}
+
+spec fn core_specks(job: Job) -> Int { job.cores.sum(core => core.value()) }
+
+spec fn specks_to_fill(job: Job) -> Int {
+  job.model.value() - core_specks(job) + job.sprues.sum(sprue => sprue_specks(sprue))
+}
+
+spec fn cubed(n: Int) -> Int { n * n * n }
+
+// Follows a charge forward through the foundry: some is lost in the melt, the rest shrinks, and
+// what remains has to weigh as much as solid metal that fills everything.
+spec fn fills_everything(job: Job, thousandths: Int) -> Bool {
+  thousandths * left_of_a_thousandth(job) >= solid_weight(job, specks_to_fill(job))
+}
+
+// These two weights are in micrograms, and each is multiplied by the other's divisors.
+spec fn left_of_a_thousandth(job: Job) -> Int {
+  whole = 100_000_000_000
+  kept = (whole - job.melt_loss.percent) * (whole - job.shrinkage.percent)
+  other_divisors =
+    6 * cubed(1_000_000_000) * 1_000_000_000 * cubed(job.density.per_cubic.micrometres)
+  job.weight_unit.micrograms * kept * other_divisors
+}
+
+spec fn solid_weight(job: Job, specks: Int) -> Int {
+  density = Int(job.density.amount) * job.density.weight.micrograms
+  other_divisors = 1000 * 100_000_000_000 * 100_000_000_000
+  specks * cubed(job.length_unit.micrometres) * density * other_divisors
+}
+
+pub fn work_out(job: Job) -> Steps {
+  claim fails == (core_specks(job) >= job.model.value())
+
+  // The pour is never short, and it would be with a thousandth less.
+  claim if succeeds { fills_everything(job, result.charge_thousandths.value()) }
+  claim if succeeds {
+    not fills_everything(job, result.charge_thousandths.value() - 1)
+  }
+
+  // However small the piece is, nobody is told to melt nothing.
+  claim if succeeds { result.charge_thousandths.value() > 0 }
+
+  cores = total(job.cores)
+  if cores.compare(job.model) >= 0 { fail CoresTooLarge { cores } }
+
+  casting = job.model.sub(cores)
+  to_fill = casting.add(total(job.sprues.map(sprue_volume)))
+  before_cooling = Fraction.whole(to_fill).before_losing(job.shrinkage)
+  to_pour = weigh(
+    in_cubic(before_cooling, job.length_unit, job.density.per_cubic),
+    job.density,
+    job.weight_unit,
+  )
+  charge = to_pour.before_losing(job.melt_loss)
+  prove to_fill.value() == specks_to_fill(job)
+  prove to_fill.value() > 0
+  prove charge.numerator.value() * 1000 == solid_weight(job, to_fill.value())
+  prove charge.denominator.value() == left_of_a_thousandth(job)
+  prove charge.numerator.value() > 0
+  Steps {
+    casting,
+    to_fill,
+    before_cooling,
+    to_pour,
+    charge_thousandths: charge.thousandths(:ceiling),
+  }
+}
+
+fn total(volumes: [Volume]) -> Volume {
+  claim result.value() == volumes.sum(each => each.value())
+
+  var sum = Integer.from_int(0)
+  for at, each in volumes {
+    invariant sum.value() == volumes[..at].sum(earlier => earlier.value())
+
+    sum = sum.add(each)
+  }
+
+  sum
+}
+
+pub fn sprue_volume(sprue: Sprue) -> Volume {
+  claim result.value() == sprue_specks(sprue)
+
+  diameter = Integer.from_i128(sprue.diameter)
+  square_bar = diameter.mul(diameter).mul(Integer.from_i128(sprue.length)).mul_int(specks_per_cube)
+  Fraction.whole(square_bar).scaled(pi_above, 4 * billionths.one * billionths.one).rounded(:ceiling)
+}
+
+// Converts specks of one unit of length to cubes of another.
+pub fn in_cubic(specks: Fraction, from: LengthUnit, to: LengthUnit) -> Fraction {
+  claim result.numerator.value() == specks.numerator.value() * cubed(from.micrometres)
+  claim result.denominator.value()
+    == specks.denominator.value() * cubed(to.micrometres) * specks_per_cubic_unit
+
+  specks.scaled(from.micrometres.pow(3), to.micrometres.pow(3)).scaled(1, specks_per_cubic_unit)
+}
+
+const specks_per_cubic_unit =
+  i128(specks_per_cube * billionths.one) * (billionths.one * billionths.one)
+
+fn weigh(cubes: Fraction, density: Density, unit: WeightUnit) -> Fraction {
+  cubes.scaled(density.amount, billionths.one).scaled(density.weight.micrograms, unit.micrograms)
+}
+
+// An exact amount.
+pub data Fraction { numerator: Integer, denominator: Integer } where denominator.sign() > 0
+
+pub fn Fraction.whole(numerator: Integer) -> Fraction {
+  Fraction { numerator, denominator: Integer.from_int(1) }
+}
+
+fn Fraction.scaled(self, times: i128, over: i128) -> Fraction {
+  require over > 0
+  claim result.numerator.value() == @numerator.value() * times
+  claim result.denominator.value() == @denominator.value() * over
+
+  Fraction {
+    numerator: @numerator.mul(Integer.from_i128(times)),
+    denominator: @denominator.mul(Integer.from_i128(over)),
+  }
+}
+
+// The amount to start with, so that this much is left after the loss.
+fn Fraction.before_losing(self, loss: Allowance) -> Fraction {
+  @scaled(hundred_percent, hundred_percent - loss.percent)
+}
+
+pub fn Fraction.thousandths(self, rounding: Round) -> Integer { @scaled(1000, 1).rounded(rounding) }
+
+fn Fraction.rounded(self, rounding: Round) -> Integer {
+  claim big.is_rounded_quotient(result.value(), @numerator.value(), @denominator.value(), rounding)
+
+  @numerator.div_rounded(@denominator, rounding) else panic("a denominator is above 0")
+}

@@ -1,0 +1,100 @@
+import math { pi }
+import ./shapes { cubic_units }
+
+fn percent(whole: Int) -> Allowance { Allowance { percent: whole * billionths.one } }
+
+fn sprue_of(length: Int, diameter: Int) -> Sprue {
+  Sprue { length: length * billionths.one, diameter: diameter * billionths.one }
+}
+
+// A litre of metal that weighs 9 kg.
+fn litre() -> Job {
+  Job {
+    model: cubic_units(1000),
+    cores: [],
+    sprues: [],
+    length_unit: :centimetre,
+    weight_unit: :kg,
+    density: Density { amount: 9 * billionths.one, weight: :g, per_cubic: :centimetre },
+    shrinkage: percent(0),
+    melt_loss: percent(0),
+  }
+}
+
+fn thousandths(job: Job) -> Int {
+  work_out(job).charge_thousandths.to_int() else panic("too large")
+}
+
+test "a loss is made up in full, and not just added on top" {
+  expect thousandths(litre()) == 9000
+  expect thousandths(Job { ..litre(), melt_loss: percent(10) }) == 10_000
+  expect thousandths(Job { ..litre(), melt_loss: percent(10), shrinkage: percent(20) }) == 12_500
+}
+
+test "the least bit over is rounded up" {
+  expect thousandths(Job { ..litre(), model: cubic_units(1000).add_int(1) }) == 9001
+  expect thousandths(Job { ..litre(), model: Integer.from_int(1) }) == 1
+}
+
+test "cores that use up the model are refused, even with a sprue" {
+  job = Job {
+    ..litre(),
+    cores: [cubic_units(600), cubic_units(each(400, 401))],
+    sprues: [sprue_of(100, 10)],
+  }
+
+  expect work_out(job) fails CoresTooLarge { .. }
+  expect thousandths(Job { ..litre(), cores: [cubic_units(600), cubic_units(399)] }) == 9
+}
+
+type Small = Int where 1 <= it <= 50
+type Percent = Int where 0 <= it <= 99
+
+// These come from a handbook, and not from the tables that the code uses.
+table centimetres(unit: LengthUnit) -> F64 {
+  :millimetre => 0.1
+  :centimetre => 1.0
+  :metre      => 100.0
+  :inch       => 2.54
+}
+
+table grams(unit: WeightUnit) -> F64 {
+  :g  => 1.0
+  :kg => 1000.0
+  :lb => 453.59237
+}
+
+test "the charge agrees with a pocket calculator, in any units" (
+  casting: Small,
+  cores: List<Small>,
+  sprues: List<(Small, Small)>,
+  units: (LengthUnit, WeightUnit),
+  density: (Small, WeightUnit, LengthUnit),
+  shrinkage: Percent,
+  melt_loss: Percent,
+) {
+  job = Job {
+    model: cubic_units(casting + cores.sum()),
+    cores: cores.map(core => cubic_units(core)),
+    sprues: sprues.map(((length, diameter)) => sprue_of(length, diameter)),
+    length_unit: units.0,
+    weight_unit: units.1,
+    density: Density {
+      amount: density.0 * billionths.one,
+      weight: density.1,
+      per_cubic: density.2,
+    },
+    shrinkage: percent(shrinkage),
+    melt_loss: percent(melt_loss),
+  }
+
+  var space = F64(casting)
+  for (length, diameter) in sprues { space += pi * (F64(diameter) / 2.0).powi(2) * F64(length) }
+  grams_per_cc = F64(density.0) * grams(density.1) / centimetres(density.2).powi(3)
+  solid = space * centimetres(units.0).powi(3) * grams_per_cc / grams(units.1)
+  expected = 1000.0 * solid / (F64(100 - shrinkage) / 100.0) / (F64(100 - melt_loss) / 100.0)
+
+  // The margins are for the floats' own rounding.
+  actual = work_out(job).charge_thousandths.to_float() else panic("too large")
+  expect expected * (1.0 - 1e-12) <= actual <= expected * (1.0 + 1e-12) + 1.0
+}
