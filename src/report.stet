@@ -1,0 +1,101 @@
+// Lays out the steps from the model to the charge.
+import big { Integer }
+import unicode
+import ./billionths
+import ./charge { Fraction, Job, Steps }
+import ./mesh { Solid }
+import ./quantities { CoreVolume, LengthUnit }
+import ./volume { Volume }
+
+pub data MeshFile { name: Text, solid: Solid }
+pub type Core = meshed(MeshFile) | given(CoreVolume)
+
+pub fn Core.volume(self) -> Volume {
+  match self {
+    :meshed(file) => file.solid.volume
+    :given(core) => volume.from_billionths(core.cubic_units)
+  }
+}
+
+pub fn text(model: MeshFile, cores: [Core], job: Job, steps: Steps) -> Text {
+  unit = job.length_unit
+  var rows: List<List<Text>> = [volume_row("Wax model", describe(model), job.model, unit)]
+  for core in cores {
+    source = match core {
+      :meshed(file) => describe(file)
+      :given(amount) => "given as {amount} {unit}3"
+    }
+
+    rows.push(volume_row("- Core", source, core.volume(), unit))
+  }
+
+  rows.push(volume_row("= Casting", "", steps.casting, unit))
+  for sprue in job.sprues {
+    size =
+      "{billionths.text(sprue.length)} {unit} long, {billionths.text(sprue.diameter)} {unit} across"
+    rows.push(volume_row("+ Sprue", size, charge.sprue_volume(sprue), unit))
+  }
+
+  weight_unit = job.weight_unit.name
+  to_melt = decimal(steps.charge_thousandths)
+  rows.append([
+    volume_row("= To fill", "", steps.to_fill, unit),
+    fraction_row("With shrinkage", "/ (100% - {job.shrinkage})", steps.before_cooling, unit),
+    [
+      "Weight to pour",
+      "x {job.density}",
+      decimal(steps.to_pour.thousandths(:ceiling)),
+      weight_unit,
+    ],
+    ["With melt loss", "/ (100% - {job.melt_loss})", to_melt, weight_unit],
+  ])
+  "{unicode.format_table(rows, [:left, :left, :right, :left])}\nCharge: {to_melt} {weight_unit}\n"
+}
+
+fn describe(file: MeshFile) -> Text {
+  solid = file.solid
+  skipped = if solid.collapsed_count > 0 {
+    ", {solid.collapsed_count} collapsed and left out"
+  } else {
+    ""
+  }
+
+  "{file.name}, {solid.triangle_count} triangles{skipped}"
+}
+
+pub fn cores_too_large(cores: Volume, job: Job) -> Text {
+  taken = volume_text(cores, job.length_unit)
+  "the cores ({taken}) would use up the whole model ({volume_text(job.model, job.length_unit)})"
+}
+
+// A casting is too many cubic millimetres to read easily, and too few cubic metres.
+table shown_unit(unit: LengthUnit) -> LengthUnit {
+  :millimetre or :centimetre or :metre => :centimetre
+  :inch                                => :inch
+}
+
+fn volume_row(step: Str, detail: Str, specks: Volume, unit: LengthUnit) -> List<Text> {
+  fraction_row(step, detail, Fraction.whole(specks), unit)
+}
+
+fn fraction_row(step: Str, detail: Str, specks: Fraction, unit: LengthUnit) -> List<Text> {
+  [step, detail, volume_number(specks, unit), "{shown_unit(unit)}3"]
+}
+
+fn volume_text(specks: Volume, unit: LengthUnit) -> Text {
+  "{volume_number(Fraction.whole(specks), unit)} {shown_unit(unit)}3"
+}
+
+fn volume_number(specks: Fraction, unit: LengthUnit) -> Text {
+  decimal(charge.in_cubic(specks, unit, shown_unit(unit)).thousandths(:half_up))
+}
+
+fn decimal(thousandths: Integer) -> Text {
+  digits = thousandths.decimal().pad_start(4, '0')
+  "{digits[..digits.size - 3]}.{digits[digits.size - 3..]}"
+}
+
+test "thousandths are written with three places" {
+  expect [0, 7, 999, 12_340].map(n => decimal(Integer.from_int(n)))
+    == ["0.000", "0.007", "0.999", "12.340"]
+}
