@@ -1,6 +1,6 @@
 // These tests run the real main on a simulated machine.
 import server/scenarios { CommandResult, run_command, start_command, write_file }
-import ./shapes { cube, stl_text }
+import ./shapes { cube, inside_out, stl_text }
 
 const bronze = "--units mm --density 8.8g/cm3 --shrinkage 4.5% --melt-loss 5%"
 
@@ -59,6 +59,21 @@ test "a leaky model or core is refused, with its bad edges" with scenarios {
           (1, 1, 0) to (0, 1, 0): open, with only the triangle at line 44
           (0, 1, 0) to (0, 0, 0): open, with only the triangle at line 58
         """)
+  })
+}
+
+test "an inside-out shell is a hollow if it's within the model, and is refused if not"
+    with scenarios {
+  with_tool(() => {
+    write_file("hollow.stl", stl_text(cube(0, 100) + inside_out(cube(10, 90))))
+    expect run_command("hollow.stl {bronze}").stdout.contains("24 triangles, 1 hollow  488.000")
+
+    write_file("stray.stl", stl_text(cube(0, 100) + inside_out(cube(110, 190))))
+    expect run_command("stray.stl {bronze}") == refused(
+      1,
+      "stray.stl: the surface that begins at line 86 faces the other way from the main one, but "
+        + "isn't a hollow that lies clear inside it; flip its triangles, or move it",
+    )
   })
 }
 

@@ -1,11 +1,12 @@
 // Decides whether a mesh can be measured, and measures it.
 import ./geometry { Triangle }
 import ./leaks { Leak, is_watertight }
+import ./shells { Census }
 import ./volume { Volume, signed_specks }
 
-pub data Solid { volume: Volume, triangle_count: Size, collapsed_count: Size }
+pub data Solid { volume: Volume, triangle_count: Size, collapsed_count: Size, shells: Census }
 
-pub type Refusal = leaky(List<Leak>) | no_volume
+pub type Refusal = leaky(List<Leak>) | inside_out(line: Int) | no_volume
 
 // A triangle that has two corners at one point has no area, so it neither leaks nor seals a leak.
 // Exporters leave them at the poles of spheres.
@@ -25,12 +26,14 @@ pub fn measure(triangles: [Triangle]) -> Solid {
   found = leaks.find(surface)
   if not found.is_empty() { fail Refusal.leaky(found) }
 
+  census = shells.survey(surface) catch e { fail Refusal.inside_out(e.line) }
   enclosed = volume.enclosed_by(surface).abs()
   if enclosed.is_zero() { fail Refusal.no_volume }
   Solid {
     volume: enclosed,
     triangle_count: surface.size,
     collapsed_count: triangles.size - surface.size,
+    shells: census,
   }
 }
 
@@ -40,6 +43,9 @@ pub fn Refusal.message(self) -> Text {
       edges = found.map(leak => "\n  {leak.message()}").join("")
       "the mesh isn't watertight; it has {found.size.with_noun("bad edge", "bad edges")}:{edges}"
     }
+    :inside_out(line) =>
+      "the surface that begins at line {line} faces the other way from the main one, but isn't a "
+        + "hollow that lies clear inside it; flip its triangles, or move it"
     :no_volume => "the mesh encloses no volume"
   }
 }

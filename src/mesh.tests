@@ -39,3 +39,8 @@ test "an empty or flat mesh is refused" {
   expect measure([]) fails :no_volume
   expect measure(sheet + inside_out(sheet)) fails :no_volume
 }
+
+test "pieces are added and hollows are subtracted" {
+  expect measure(cube(0, 10) + cube(20, 22) + inside_out(cube(1, 9))).volume
+    == cubic_units(1000 + 8 - 512)
+}

@@ -54,13 +54,14 @@ pub fn text(model: MeshFile, cores: [Core], job: Job, steps: Steps) -> Text {
 
 fn describe(file: MeshFile) -> Text {
   solid = file.solid
-  skipped = if solid.collapsed_count > 0 {
-    ", {solid.collapsed_count} collapsed and left out"
-  } else {
-    ""
+  var text = "{file.name}, {solid.triangle_count} triangles"
+  if solid.collapsed_count > 0 { text += ", {solid.collapsed_count} collapsed and left out" }
+  if solid.shells.pieces > 1 { text += ", {solid.shells.pieces} pieces" }
+  if solid.shells.hollows > 0 {
+    text += ", {solid.shells.hollows.with_noun("hollow", "hollows")}"
   }
 
-  "{file.name}, {solid.triangle_count} triangles{skipped}"
+  text
 }
 
 pub fn cores_too_large(cores: Volume, job: Job) -> Text {
