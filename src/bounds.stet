@@ -7,6 +7,14 @@ pub fn of_triangle(triangle: Triangle) -> Bounds {
   at(triangle.a).joined(at(triangle.b)).joined(at(triangle.c))
 }
 
+pub fn of_mesh(triangles: [Triangle]) -> Bounds {
+  require not triangles.is_empty()
+
+  var bounds = of_triangle(triangles[0])
+  for triangle in triangles { bounds = bounds.joined(of_triangle(triangle)) }
+  bounds
+}
+
 fn at(point: Point) -> Bounds { Bounds { low: point, high: point } }
 
 fn Bounds.joined(self, other: Bounds) -> Bounds {
@@ -25,7 +33,7 @@ fn Bounds.joined(self, other: Bounds) -> Bounds {
 }
 
 // Boxes that only touch count as meeting.
-fn Bounds.meets(self, other: Bounds) -> Bool {
+pub fn Bounds.meets(self, other: Bounds) -> Bool {
   @low.x <= other.high.x
     and other.low.x <= @high.x
     and @low.y <= other.high.y
@@ -34,13 +42,15 @@ fn Bounds.meets(self, other: Bounds) -> Bool {
     and other.low.z <= @high.z
 }
 
+pub fn Bounds.holds(self, other: Bounds) -> Bool { @joined(other) == self }
+
 pub fn Bounds.sides(self) -> [Int; 3] { [@high.x - @low.x, @high.y - @low.y, @high.z - @low.z] }
 
 fn Bounds.twice_centre(self) -> [Int; 3] { [@high.x + @low.x, @high.y + @low.y, @high.z + @low.z] }
 
 const leaf_size = 8
 
-// A leaf has positions in the list of boxes, and any other node has two children.
+// A leaf has entries, and any other node has two children.
 pub type Tree { bounds: Bounds, children: List<Tree> = [], entries: List<Entry> = [] }
 type Entry { bounds: Bounds, position: Size }
 

@@ -24,6 +24,8 @@ test "each step is shown" with scenarios {
     extras = "--core core.stl --core-volume 8000 --sprue 120x10 --sprue 80x6"
     expect run_command("model.stl {bronze} {extras}") == CommandResult {
       stdout: """
+        The model measures 100 x 100 x 100 mm.
+
         Wax model       model.stl, 12 triangles    1000.000  cm3
         - Core          core.stl, 12 triangles      512.000  cm3
         - Core          given as 8000 mm3             8.000  cm3
@@ -74,6 +76,31 @@ test "an inside-out shell is a hollow if it's within the model, and is refused i
       "stray.stl: the surface that begins at line 86 faces the other way from the main one, but "
         + "isn't a hollow that lies clear inside it; flip its triangles, or move it",
     )
+  })
+}
+
+test "the report warns of volume that may have been counted wrongly" with scenarios {
+  with_tool(() => {
+    write_file("high.stl", stl_text(cube(95, 105)))
+    write_file("low.stl", stl_text(cube(5, 15)))
+    write_file("pair.stl", stl_text(cube(1, 5) + cube(3, 8)))
+    short = "the pour may be short"
+    (files, warning) = each(
+      (
+        "pair.stl",
+        "pair.stl has several pieces; if they overlap, the charge is more than you need",
+      ),
+      (
+        "model.stl --core high.stl",
+        "high.stl reaches outside the model; if the core really sticks out, {short}",
+      ),
+      ("model.stl --core pair.stl", "pair.stl has several pieces; if they overlap, {short}"),
+      (
+        "model.stl --core core.stl --core low.stl",
+        "low.stl is close to core.stl; if they overlap, {short}",
+      ),
+    )
+    expect run_command("{files} {bronze}").stdout.ends_with(" kg\nWarning: {warning}.\n")
   })
 }
 

@@ -1,10 +1,17 @@
 // Decides whether a mesh can be measured, and measures it.
+import ./bounds { Bounds }
 import ./geometry { Triangle }
 import ./leaks { Leak, is_watertight }
 import ./shells { Census }
 import ./volume { Volume, signed_specks }
 
-pub data Solid { volume: Volume, triangle_count: Size, collapsed_count: Size, shells: Census }
+pub data Solid {
+  volume: Volume,
+  bounds: Bounds,
+  triangle_count: Size,
+  collapsed_count: Size,
+  shells: Census,
+}
 
 pub type Refusal = leaky(List<Leak>) | inside_out(line: Int) | no_volume
 
@@ -31,6 +38,7 @@ pub fn measure(triangles: [Triangle]) -> Solid {
   if enclosed.is_zero() { fail Refusal.no_volume }
   Solid {
     volume: enclosed,
+    bounds: bounds.of_mesh(surface),
     triangle_count: surface.size,
     collapsed_count: triangles.size - surface.size,
     shells: census,

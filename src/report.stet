@@ -49,7 +49,41 @@ pub fn text(model: MeshFile, cores: [Core], job: Job, steps: Steps) -> Text {
     ],
     ["With melt loss", "/ (100% - {job.melt_loss})", to_melt, weight_unit],
   ])
-  "{unicode.format_table(rows, [:left, :left, :right, :left])}\nCharge: {to_melt} {weight_unit}\n"
+
+  sides = model.solid.bounds.sides().map(side => billionths.text(side)).join(" x ")
+  var report = "The model measures {sides} {unit}.\n\n"
+  report += unicode.format_table(rows, [:left, :left, :right, :left])
+  report += "\nCharge: {to_melt} {weight_unit}\n"
+  for warning in warnings(model, cores) { report += "Warning: {warning}.\n" }
+  report
+}
+
+// These aren't errors, since a core's file needn't have it in its place in the model, and pieces
+// needn't overlap.
+fn warnings(model: MeshFile, cores: [Core]) -> List<Text> {
+  var found = List<Text>()
+  if model.solid.shells.pieces > 1 {
+    found.push("{model.name} has several pieces; if they overlap, the charge is more than you need")
+  }
+
+  short = "the pour may be short"
+  files = cores.filter_map(core => if core is :meshed(file) { file } else { none })
+  for at, core in files {
+    if not model.solid.bounds.holds(core.solid.bounds) {
+      found.push("{core.name} reaches outside the model; if the core really sticks out, {short}")
+    }
+
+    if core.solid.shells.pieces > 1 {
+      found.push("{core.name} has several pieces; if they overlap, {short}")
+    }
+
+    if files[..at].first_where(other => other.solid.bounds.meets(core.solid.bounds))
+        is some(other) {
+      found.push("{core.name} is close to {other.name}; if they overlap, {short}")
+    }
+  }
+
+  found
 }
 
 fn describe(file: MeshFile) -> Text {
