@@ -19,3 +19,22 @@
 5. A mesh's volume doesn't depend on where it sits, and a piece that's inside out never takes metal
    away from the rest.
 6. A file or an option that can't be read gives me an error, and never a charge.
+
+## Other rules
+- The normals in a file are ignored. The order of a triangle's corners says which way it faces.
+- A triangle with two corners at one point is left out before edges are checked, and the report
+  counts those.
+- All the `solid` blocks of a file make one mesh. A file that ends before its `endsolid` is refused.
+- A mesh that's wholly inside out is measured as if it weren't. One with no volume is refused.
+- A mesh may have several closed surfaces. Those that face the same way as the largest are added.
+  One that faces the other way is subtracted as a hollow if it lies in solid material and touches no
+  other surface. If not, the mesh is refused.
+- A warning doesn't change the charge or the exit code. There's one for a mesh of several pieces, a
+  core whose bounding box leaves the model's, and two cores whose bounding boxes meet.
+- Every mesh is checked, even after one has been refused.
+- A coordinate may be up to a billion units from zero, and any other number up to 10^27.
+- An option's digits beyond the ninth place are rounded the way that asks for more metal.
+- Densities, core volumes and a sprue's sizes are above 0. Allowances are from 0% to under 100%.
+- Giving an option twice is an error, except for cores and sprues.
+- Volumes are shown in cm3, or in in3 for a job in inches. Each step is worked from the exact result
+  of the one before, and not from the rounded figure that's shown.
