@@ -1,4 +1,3 @@
-import arrays
 import ./shapes { box, cube, inside_out, numbered, point }
 
 test "a closed mesh has no leaks, whichever way it faces" {
@@ -40,8 +39,8 @@ type Corner = Int where 0 <= it <= 3
 test "each pair of corners is judged as the spec says" (drawn: List<(Corner, Corner, Corner)>) {
   faces = drawn.filter(((a, b, c)) => a != b and b != c and c != a).map(((a, b, c)) => [a, b, c])
   triangles = List.filled_by(faces.size, line => {
-    [a, b, c] = arrays.map(faces[line], x => point(x, 0, 0))
-    Triangle { a, b, c, line }
+    [a, b, c] = faces[line]
+    Triangle { a: point(a, 0, 0), b: point(b, 0, 0), c: point(c, 0, 0), line }
   })
 
   leaks = find(triangles)
