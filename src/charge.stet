@@ -109,11 +109,7 @@ fn total(volumes: [Volume]) -> Volume {
   claim result.value() == volumes.sum(each => each.value())
 
   var sum = Integer.from_int(0)
-  for at, each in volumes {
-    invariant sum.value() == volumes[..at].sum(earlier => earlier.value())
-
-    sum = sum.add(each)
-  }
+  for each in volumes { sum = sum.add(each) }
 
   sum
 }

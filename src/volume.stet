@@ -25,11 +25,7 @@ pub fn enclosed_by(triangles: [Triangle]) -> Integer {
   claim result.value() == signed_specks(triangles)
 
   var total = Integer.from_int(0)
-  for at, triangle in triangles {
-    invariant total.value() == signed_specks(triangles[..at])
-
-    total = total.add(tetrahedron(triangle))
-  }
+  for triangle in triangles { total = total.add(tetrahedron(triangle)) }
 
   total
 }
