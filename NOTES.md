@@ -25,6 +25,9 @@
 - A triangle with two corners at one point is left out before edges are checked, and the report
   counts those.
 - All the `solid` blocks of a file make one mesh. A file that ends before its `endsolid` is refused.
+- What follows `solid` or `endsolid` on its line is a name, and the two names needn't match. A file
+  is refused if a name has the words `facet normal`, `endfacet` or `endsolid`, since those belong to
+  a part of the mesh that would be skipped.
 - A mesh that's wholly inside out is measured as if it weren't. One with no volume is refused.
 - A mesh may have several closed surfaces. Those that face the same way as the largest are added.
   One that faces the other way is subtracted as a hollow if it lies in solid material and touches no

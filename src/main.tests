@@ -120,6 +120,31 @@ test "every file that can't be used is reported" with scenarios {
   })
 }
 
+test "a model or a core that can't be read whole gives its reason, and no charge" with scenarios {
+  with_tool(() => {
+    whole = stl_text(cube(1, 2))
+    (contents, reason) = each(
+      (
+        whole.trim_end() + " " + stl_text(cube(3, 9)).replace("\n", " "),
+        "line 86: more of the mesh follows a solid's name; start a new line after each name",
+      ),
+      (whole + "solid next\n", "the file ends too soon: expected 'facet' or 'endsolid'"),
+      (
+        whole + "\u{0}",
+        "this isn't text; if it's a binary STL, export it again as text (ASCII) STL",
+      ),
+      (
+        whole.replace("vertex 1", "vertex 2e9"),
+        "line 4: a coordinate is more than a billion units from zero",
+      ),
+      (stl_text([]), "the mesh encloses no volume"),
+    )
+    write_file("bad.stl", contents)
+    expect run_command("{each("bad.stl", "model.stl --core bad.stl --core core.stl")} {bronze}")
+      == refused(1, "bad.stl: {reason}")
+  })
+}
+
 test "an option that's missing, repeated or wrong gives no charge" with scenarios {
   with_tool(() => {
     (options, named) = each(

@@ -7,6 +7,7 @@ pub type Error =
   | unexpected(line: Int, wanted: Text)
   | cut_short(wanted: Text)
   | too_far(line: Int)
+  | hidden_in_name(line: Int)
 
 pub fn Error.message(self) -> Text {
   match self {
@@ -14,6 +15,8 @@ pub fn Error.message(self) -> Text {
     :unexpected(line, wanted) => "line {line}: expected {wanted}"
     :cut_short(wanted) => "the file ends too soon: expected {wanted}"
     :too_far(line) => "line {line}: a coordinate is more than a billion units from zero"
+    :hidden_in_name(line) =>
+      "line {line}: more of the mesh follows a solid's name; start a new line after each name"
   }
 }
 
@@ -95,7 +98,25 @@ fn Words.skip_space(edit self) {
   }
 }
 
-// A solid's name is the rest of its line.
+// A solid's name is the rest of its line. If line breaks were lost, that may hold a whole piece,
+// and skipping it would leave a mesh that's watertight but too small.
 fn Words.skip_name(edit self) {
-  @rest = @rest[(@rest.find_where(byte => byte is '\n' | '\r') else @rest.size)..]
+  size = @rest.find_where(byte => byte is '\n' | '\r') else @rest.size
+  if has_mesh_words(@rest[..size]) { fail Error.hidden_in_name(@line) }
+  @rest = @rest[size..]
+}
+
+// The other keywords, such as "solid" and "outer loop", could well be in a real name.
+fn has_mesh_words(name: [u8]) -> Bool {
+  var is_after_facet = false
+  for word in name.words() {
+    if word.equals_no_case_ascii("endfacet") or word.equals_no_case_ascii("endsolid") {
+      return true
+    }
+
+    if is_after_facet and word.equals_no_case_ascii("normal") { return true }
+    is_after_facet = word.equals_no_case_ascii("facet")
+  }
+
+  false
 }

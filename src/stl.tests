@@ -39,3 +39,48 @@ test "a mistake is reported with its line" {
 test "a binary file is refused, even if it begins with solid" {
   expect parse(concat(["solid".pad_end(80), [1, 0, 0, 0], "x".repeat(50)])) fails :binary
 }
+
+fn on_one_line(triangles: [Triangle]) -> Text { stl_text(triangles).replace("\n", " ") }
+
+test "a solid on the line of an endsolid is refused, and not skipped as its name" {
+  first = stl_text(cube(0, 1)).trim_end() + each(" ", "\t", "")
+  second = on_one_line(cube(2, 3))
+  expect parse(
+    first + each(second, second.upper_ascii()) + each("", "\n", "\r\n")
+  ) fails :hidden_in_name(86)
+}
+
+test "so is one that's cut off partway along that line" {
+  first = stl_text(cube(0, 1)).trim_end()
+  second = on_one_line(cube(2, 3)[..2])
+  for size in "solid shape facet normal".size..second.size {
+    expect parse("{first} {second[..size]}") fails :hidden_in_name(86)
+  }
+}
+
+test "triangles on the line that opens a solid are refused too" {
+  hidden = on_one_line(cube(2, 3))
+  start = each(hidden, hidden.replace("endsolid", ""), hidden.replace("normal", ""))
+  expect parse(start + stl_text(cube(0, 1))) fails :hidden_in_name(1)
+}
+
+test "a name may use STL's ordinary words, and needn't be repeated" {
+  name = each("", "my solid part", "outer loop", "vertex 1", "normal facet", "Büste (2).stl")
+  text = stl_text(cube(0, 1))
+  expect parse(text.replace("shape", name)) == cube(0, 1)
+  expect parse(text.replace("endsolid shape", "endsolid {name}")) == cube(0, 1)
+}
+
+test "whichever lines are run together, a file is read whole or refused" (is_joined: [Bool; 27]) {
+  var text = ""
+  for at, line in stl_text(cube(0, 1)[..1]).repeat(3).lines() {
+    text += line + if is_joined[at] { " " } else { "\n" }
+  }
+
+  // Each solid has nine lines, and its name ends the first and the last.
+  if [0, 8, 9, 17, 18].any(at => is_joined[at]) {
+    expect parse(text) fails _
+  } else {
+    expect parse(text).size == 3
+  }
+}
