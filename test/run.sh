@@ -44,5 +44,16 @@ test ! -s out
 expect_exit 2 "$PROGRAM" missing.stl "$@"
 expect_text err 'no such file or folder'
 
+# A report that couldn't be written mustn't pass for one that was.
+with_output_closed() { "$@" >&-; }
+expect_exit 3 with_output_closed "$PROGRAM" closed.stl "$@"
+expect_text err 'the output is incomplete'
+
+with_disk_full() { "$@" > /dev/full; }
+if [ -c /dev/full ]; then
+  expect_exit 3 with_disk_full "$PROGRAM" closed.stl "$@"
+  expect_text err 'the disk is full'
+fi
+
 expect_exit 0 "$PROGRAM" --help
 expect_text out usage
