@@ -38,6 +38,23 @@ spec fn sprue_specks(sprue: Sprue) -> Int {
     / divisor
 }
 
+// Pi times 10^18 lies between this and one more. These digits are from a handbook, and are kept
+// apart from `pi_above` so that a slip in that can't change them too.
+spec fn pi_digits() -> Int { 3_14159_26535_89793_238 }
+
+// A sprue's specks times 4 * 10^18, if pi times 10^18 were `pi`.
+spec fn scaled_cylinder(sprue: Sprue, pi: Int) -> Int {
+  6 * Int(sprue.diameter) * Int(sprue.diameter) * Int(sprue.length) * pi
+}
+
+// A sprue is never taken as smaller than the true cylinder. It's taken as larger by less than a
+// speck, plus what rounding pi up at its 18th place adds.
+pub proof fn sprue_holds_its_cylinder(sprue: Sprue) {
+  spec taken = sprue_specks(sprue)
+  claim taken * 4_000_000_000_000_000_000 >= scaled_cylinder(sprue, pi_digits() + 1)
+  claim (taken - 1) * 4_000_000_000_000_000_000 < scaled_cylinder(sprue, pi_digits() + 1)
+}
+
 spec fn core_specks(job: Job) -> Int { job.cores.sum(core => core.value()) }
 
 spec fn specks_to_fill(job: Job) -> Int {

@@ -47,6 +47,28 @@ test "cores that use up the model are refused, even with a sprue" {
   expect thousandths(Job { ..litre(), cores: [cubic_units(600), cubic_units(399)] }) == 9
 }
 
+// The arctangent of 1/n, times `scale`, from the first 40 terms of its series.
+fn arctangent(n: Int, scale: Integer) -> Integer {
+  var sum = Integer.from_int(0)
+  for odd in 1..80 by 2 {
+    term = scale.div_rounded(Integer.from_int(n).pow(odd).mul_int(odd), :floor) else panic("n is 0")
+    sum = if odd % 4 == 1 { sum.add(term) } else { sum.sub(term) }
+  }
+
+  sum
+}
+
+test "a sprue's pi is above the true one, by less than 10^-18" {
+  // This is Machin's formula. With each term rounded, it's within 1,000 of pi times 10^40.
+  ten = Integer.from_int(10)
+  machin = arctangent(5, ten.pow(40)).mul_int(16).sub(arctangent(239, ten.pow(40)).mul_int(4))
+
+  // Its radius squared, times its length, is 10^40 cubic billionths, of six specks each.
+  specks = sprue_volume(sprue_of(10, 2_000_000))
+  expect specks.compare(machin.add_int(1000).mul_int(6)) > 0
+  expect specks.compare(machin.sub_int(1000).add(ten.pow(22)).mul_int(6)) < 0
+}
+
 type Small = Int where 1 <= it <= 50
 type Percent = Int where 0 <= it <= 99
 

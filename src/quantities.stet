@@ -15,6 +15,19 @@ pub table WeightUnit | micrograms: Int {
   lb                 | 453_592_370
 }
 
+// The charge's claims take the units' sizes from those tables, so these hold them to their
+// definitions. A yard is 0.9144 m, and a pound is 7,000 grains of 64.79891 mg.
+pub proof fn units_are_as_defined() {
+  spec metre = LengthUnit.metre.micrometres
+  claim metre == 1000 * LengthUnit.millimetre.micrometres
+  claim metre == 100 * LengthUnit.centimetre.micrometres
+  claim 9144 * metre == 10_000 * 36 * LengthUnit.inch.micrometres
+
+  spec gram = WeightUnit.g.micrograms
+  claim WeightUnit.kg.micrograms == 1000 * gram
+  claim 100_000_000 * WeightUnit.lb.micrograms == 7000 * 6_479_891 * gram
+}
+
 pub const hundred_percent = 100 * billionths.one
 
 pub type Positive = i128 where it > 0
