@@ -1,6 +1,7 @@
 // These tests run the real main on a simulated machine.
+import big { Integer }
 import server/scenarios { CommandResult, run_command, start_command, write_file }
-import ./shapes { cube, inside_out, stl_text }
+import ./shapes { box, cube, inside_out, point, stl_text }
 
 const bronze = "--units mm --density 8.8g/cm3 --shrinkage 4.5% --melt-loss 5%"
 
@@ -49,6 +50,18 @@ test "a job can be in inches and pounds" with scenarios {
     options = "--units in --density 0.3lb/in3 --shrinkage 0% --melt-loss 4% --weight-units lb"
     printed = run_command("core.stl {options}").stdout
     expect printed.contains("512000.000  in3") and printed.ends_with("Charge: 160000.000 lb\n")
+  })
+}
+
+// By hand: (64 - 1 - 2 - 0.5 + 0.02 pi) * 8800 / 0.96 / 0.95 = 584378.2021 kg.
+test "a job can be in metres, with two meshed cores" with scenarios {
+  with_tool(() => {
+    write_file("plinth.stl", stl_text(cube(0, 4)))
+    write_file("one.stl", stl_text(cube(0, 1)))
+    write_file("two.stl", stl_text(box(point(2, 2, 1), point(3, 3, 3))))
+    options = "--units m --density 8800kg/m3 --shrinkage 4% --melt-loss 5%"
+    extras = "--core one.stl --core-volume 0.5 --core two.stl --sprue 2x0.2"
+    expect run_command("plinth.stl {options} {extras}").stdout.ends_with("Charge: 584378.203 kg\n")
   })
 }
 
@@ -165,5 +178,122 @@ test "a reader that goes away ends the tool with 141" with scenarios {
     process = start_command("model.stl {bronze}")
     process.close_output()
     expect process.wait_for_exit(1m) == 141
+  })
+}
+
+type Small = Int where 1 <= it <= 99
+type Few = List<Small> where it.size <= 3
+type FewPairs = List<(Small, Small)> where it.size <= 3
+type PerMille = Int where 0 <= it <= 999
+
+// These are kept apart from the program's own tables. A length is in tenths of a millimetre, and a
+// weight is in hundredths of a milligram.
+table Length | word: Str | size: Int {
+  mm         | "mm"      | 10
+  cm         | "cm"      | 100
+  m          | "m"       | 10_000
+  inch       | "in"      | 254
+}
+
+table Weight | size: Int {
+  g          | 100_000
+  kg         | 100_000_000
+  lb         | 45_359_237
+}
+
+// A job as a user would give it. Each meshed core is a bar of that length and 1 x 1 across, and the
+// model is a box of 7 x `height` x 101 around them. The other amounts are in tenths.
+data Order {
+  height: Small,
+  meshed_cores: Few,
+  given_cores: Few,
+  sprues: FewPairs,
+  length: Length,
+  weight: Weight,
+  density: (Small, Weight, Length),
+  shrinkage: PerMille,
+  melt_loss: PerMille,
+} where height >= 3
+
+fn tenths(count: Int) -> Text { "{count / 10}.{count % 10}" }
+
+fn run_order(order: Order) -> CommandResult {
+  write_file("wax.stl", stl_text(box(point(0, 0, 0), point(7, order.height, 101))))
+  (amount, weight, per_cubic) = order.density
+  var command = "wax.stl --units {order.length.word} --weight-units {order.weight.name}"
+  command += " --density {tenths(amount)}{weight.name}/{per_cubic.word}3"
+  command += " --shrinkage {tenths(order.shrinkage)}% --melt-loss {tenths(order.melt_loss)}%"
+  for at, length in order.meshed_cores {
+    bar = box(point(2 * at + 1, 1, 1), point(2 * at + 2, 2, 1 + length))
+    write_file("bar{at}.stl", stl_text(bar))
+    command += " --core bar{at}.stl"
+  }
+
+  for core in order.given_cores { command += " --core-volume {tenths(core)}" }
+  for (length, diameter) in order.sprues {
+    command += " --sprue {tenths(length)}x{tenths(diameter)}"
+  }
+
+  run_command(command)
+}
+
+data Ratio { above: Integer, below: Integer }
+
+fn Ratio.new(above: Int, below: Int) -> Ratio {
+  Ratio { above: Integer.from_int(above), below: Integer.from_int(below) }
+}
+
+fn Ratio.times(self, above: Int, below: Int) -> Ratio {
+  Ratio { above: @above.mul_int(above), below: @below.mul_int(below) }
+}
+
+fn Ratio.plus(self, other: Ratio) -> Ratio {
+  Ratio {
+    above: @above.mul(other.below).add(other.above.mul(@below)),
+    below: @below.mul(other.below),
+  }
+}
+
+fn Ratio.figure(self, rounding: Round) -> Text {
+  thousandths =
+    @above.mul_int(1000).div_rounded(@below, rounding)?.to_i128() else panic("too large")
+  "{thousandths / 1000}.{Int(thousandths % 1000).zero_pad(3)}"
+}
+
+// What each row of the report should end with, and then the charge.
+fn figures_by_hand(order: Order) -> List<Text> {
+  wax = 7 * order.height * 101
+  casting = Ratio(10 * (wax - order.meshed_cores.sum()) - order.given_cores.sum(), 10)
+  pi = Ratio(3_141_592_653_589_793_239, 1_000_000_000_000_000_000)
+  sprues = order.sprues.map(((length, diameter)) => pi.times(diameter * diameter * length, 4000))
+  var to_fill = copy casting
+  for sprue in sprues { to_fill = to_fill.plus(sprue) }
+  hot = to_fill.times(1000, 1000 - order.shrinkage)
+
+  (amount, weight, per_cubic) = order.density
+  to_pour = hot
+    .times(order.length.size.pow(3), per_cubic.size.pow(3))
+    .times(amount * weight.size, 10 * order.weight.size)
+  to_melt = to_pour.times(1000, 1000 - order.melt_loss)
+
+  shown = if order.length == :inch { Length.inch } else { Length.cm }
+  volumes = [Ratio(wax, 1)]
+    + order.meshed_cores.map(core => Ratio(core, 1))
+    + order.given_cores.map(core => Ratio(core, 10))
+    + [casting]
+    + sprues
+    + [to_fill, hot]
+  converted = volumes.map(space => space.times(order.length.size.pow(3), shown.size.pow(3)))
+  converted.map(space => "{space.figure(:half_up)} {shown.word}3")
+    + [to_pour, to_melt, to_melt].map(metal => "{metal.figure(:ceiling)} {order.weight.name}")
+}
+
+test "every figure of the report is the one worked by hand, in any units" (order: Order)
+    with scenarios {
+  scenarios.run(main, autostart: false, () => {
+    ran = run_order(order)
+    expect ran.exit_code == 0 and ran.stderr == ""
+    rows = ran.stdout.lines()[1..].filter(line => not line.is_empty())
+    expect rows.map(row => row.words().list().last_items(2).join(" ")) == figures_by_hand(order)
   })
 }
