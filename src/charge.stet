@@ -55,7 +55,7 @@ pub proof fn sprue_holds_its_cylinder(sprue: Sprue) {
   claim (taken - 1) * 4_000_000_000_000_000_000 < scaled_cylinder(sprue, pi_digits() + 1)
 }
 
-spec fn core_specks(job: Job) -> Int { job.cores.sum(core => core.value()) }
+pub spec fn core_specks(job: Job) -> Int { job.cores.sum(core => core.value()) }
 
 spec fn specks_to_fill(job: Job) -> Int {
   job.model.value() - core_specks(job) + job.sprues.sum(sprue => sprue_specks(sprue))
@@ -65,7 +65,7 @@ spec fn cubed(n: Int) -> Int { n * n * n }
 
 // Follows a charge forward through the foundry: some is lost in the melt, the rest shrinks, and
 // what remains has to weigh as much as solid metal that fills everything.
-spec fn fills_everything(job: Job, thousandths: Int) -> Bool {
+pub spec fn fills_everything(job: Job, thousandths: Int) -> Bool {
   thousandths * left_of_a_thousandth(job) >= solid_weight(job, specks_to_fill(job))
 }
 

@@ -2,10 +2,10 @@
 import cli
 import io
 import printf
-import ./charge { Job }
+import ./charge { Job, Steps, core_specks, fills_everything }
 import ./mesh
 import ./quantities { Allowance, CoreVolume, Density, LengthUnit, Sprue, WeightUnit }
-import ./report { Core, MeshFile }
+import ./report { Core, MeshFile, specks_of }
 import ./stl
 
 // Works out how much bronze to melt for a wax model, from its mesh in text STL.
@@ -33,6 +33,46 @@ Options is cli.Cli {
   weight_units as "--weight-units"
 }
 
+// The job is the one that was asked for, if `meshes` has the model and then each meshed core. A
+// billionth of a cubic unit is 6 * 10^18 specks.
+spec fn is_as_asked(job: Job, options: Options, meshes: [MeshFile]) -> Bool {
+  meshes.size > 0
+    and job.model.value() == meshes[0].solid.volume.value()
+    and core_specks(job) == cores_asked_for(options, meshes)
+    and job.sprues == options.sprue
+    and job.length_unit == options.units
+    and job.weight_unit == options.weight_units
+    and job.density == options.density
+    and job.shrinkage == options.shrinkage
+    and job.melt_loss == options.melt_loss
+}
+
+spec fn cores_asked_for(options: Options, meshes: [MeshFile]) -> Int {
+  require meshes.size > 0
+
+  meshes[1..].sum(core => core.solid.volume.value())
+    + options.core_volume.sum(core => core.cubic_units * 6_000_000_000_000_000_000)
+}
+
+// A report is printed only for the job on the command line, once all of its files have been read.
+// Its cores leave some of the model, and its charge is the least that fills everything.
+claim before print_report(_, _, job, _) {
+  any cli.read<Options>(_, _, _, _, _) returned options {
+    any read_meshes(files) returned meshes {
+      identical(files, [options.model] + options.core) and is_as_asked(job, options, meshes)
+    }
+  }
+}
+
+claim before print_report(_, _, job, steps) {
+  core_specks(job) < job.model.value()
+    and fills_everything(job, steps.charge_thousandths.value())
+    and not fills_everything(job, steps.charge_thousandths.value() - 1)
+}
+
+// Nothing else goes to standard output, apart from the help.
+claim never uses Stdout except [print_report, cli.read, cli.report]
+
 const exit_refused: u8 = 1
 const exit_unreadable: u8 = 2
 const exit_output_lost: u8 = 3
@@ -42,6 +82,15 @@ data Failure { exit_code: u8, messages: List<Text> }
 fn failure(exit_code: u8, message: Str) -> Failure { Failure { exit_code, messages: [message] } }
 
 fn read_mesh(file: cli.File) -> MeshFile {
+  claim if succeeds {
+    any io.Reader.read_all(input, _) returned contents {
+      input.name == file.path().display()
+        and stl.parse(contents) returns triangles
+        and mesh.measure(triangles) returns solid
+        and solid == result.solid
+    }
+  }
+
   name = printf.replace_control_chars(file.text())
   triangles = stl.parse(io.reader(file.path()).read_all()) catch e {
     fail match e {
@@ -56,6 +105,13 @@ fn read_mesh(file: cli.File) -> MeshFile {
 
 // Carries on past a bad mesh, so that one run shows all that has to be mended.
 fn read_meshes(files: [cli.File]) -> List<MeshFile> {
+  claim fails == (read_mesh failed _)
+  claim if succeeds {
+    result.size == files.size and every at in 0..files.size {
+      any read_mesh(file) returned read { identical(file, files[at]) and read == result[at] }
+    }
+  }
+
   var meshes = List<MeshFile>(), problems = Failure { exit_code: exit_refused, messages: [] }
   for file in files {
     meshes.push(read_mesh(file)) catch e {
@@ -69,10 +125,22 @@ fn read_meshes(files: [cli.File]) -> List<MeshFile> {
 }
 
 fn run(options: Options) {
+  // Once the meshes are read, only cores that are too large can keep the report from being printed.
+  claim read_meshes called
+  claim after read_meshes(_) returned meshes {
+    if meshes.first() is some(wax) and cores_asked_for(options, meshes) < wax.solid.volume.value() {
+      print_report called
+    }
+  }
+
   meshes = read_meshes([options.model] + options.core)
   model = meshes[0]
-  cores = meshes[1..].map(file => Core.meshed(file))
-    + options.core_volume.map(amount => Core.given(amount))
+  meshed = meshes[1..].map(file => Core.meshed(file))
+  given = options.core_volume.map(amount => Core.given(amount))
+  prove meshed.sum(core => specks_of(core)) == meshes[1..].sum(core => core.solid.volume.value())
+  prove given.sum(core => specks_of(core))
+    == options.core_volume.sum(core => core.cubic_units * 6_000_000_000_000_000_000)
+  cores = meshed + given
   job = Job {
     model: model.solid.volume,
     cores: cores.map(core => core.volume()),
@@ -84,8 +152,21 @@ fn run(options: Options) {
     melt_loss: options.melt_loss,
   }
 
+  prove core_specks(job) == cores.sum(core => specks_of(core))
+  prove core_specks(job) == cores_asked_for(options, meshes)
+  prove is_as_asked(job, options, meshes)
   steps = charge.work_out(job) catch e {
     fail failure(exit_refused, report.cores_too_large(e.cores, job))
+  }
+
+  print_report(model, cores, job, steps)
+}
+
+fn print_report(model: MeshFile, cores: [Core], job: Job, steps: Steps) {
+  proved require steps.charge_thousandths.value() >= 0
+  claim if succeeds {
+    io.printed() is some(output)
+      and output.contains(report.charge_line(steps.charge_thousandths.value(), job.weight_unit))
   }
 
   io.with_stdout(add => add(report.text(model, cores, job, steps))) catch e {
@@ -94,6 +175,10 @@ fn run(options: Options) {
 }
 
 fn main() -> u8 {
+  claim print_report.calls.size <= 1
+  claim if cli.read returned _ { (result == 0) == (print_report returned _) }
+  claim if print_report failed _ { result == 3 }
+
   options = cli.read<Options>("waxcharge", reject_repeats: true) catch e { return cli.report(e) }
   run(options) catch e {
     for message in e.messages { io.print_error("waxcharge: {message}") }

@@ -4,20 +4,40 @@ import unicode
 import ./billionths
 import ./charge { Fraction, Job, Steps }
 import ./mesh { Solid }
-import ./quantities { CoreVolume, LengthUnit }
+import ./quantities { CoreVolume, LengthUnit, WeightUnit }
 import ./volume { Volume }
 
 pub data MeshFile { name: Text, solid: Solid }
 pub type Core = meshed(MeshFile) | given(CoreVolume)
 
+pub spec fn specks_of(core: Core) -> Int {
+  match core {
+    :meshed(file) => file.solid.volume.value()
+    :given(amount) => amount.cubic_units * 6_000_000_000_000_000_000
+  }
+}
+
 pub fn Core.volume(self) -> Volume {
+  claim result.value() == specks_of(self)
+
   match self {
     :meshed(file) => file.solid.volume
     :given(core) => volume.from_billionths(core.cubic_units)
   }
 }
 
+spec fn with_three_places(thousandths: Int) -> [u8] {
+  signed_decimal(thousandths / 1000) + "." + zero_padded(thousandths % 1000, 3)
+}
+
+pub spec fn charge_line(thousandths: Int, unit: WeightUnit) -> [u8] {
+  "\nCharge: " + with_three_places(thousandths) + " " + unit.name + "\n"
+}
+
 pub fn text(model: MeshFile, cores: [Core], job: Job, steps: Steps) -> Text {
+  proved require steps.charge_thousandths.value() >= 0
+  claim result.bytes.contains(charge_line(steps.charge_thousandths.value(), job.weight_unit))
+
   unit = job.length_unit
   var rows: List<List<Text>> = [volume_row("Wax model", describe(model), job.model, unit)]
   for core in cores {
@@ -126,6 +146,8 @@ fn volume_number(specks: Fraction, unit: LengthUnit) -> Text {
 }
 
 fn decimal(thousandths: Integer) -> Text {
+  claim if thousandths.value() >= 0 { result == with_three_places(thousandths.value()) }
+
   digits = thousandths.decimal().pad_start(4, '0')
   "{digits[..digits.size - 3]}.{digits[digits.size - 3..]}"
 }
