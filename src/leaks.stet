@@ -5,7 +5,7 @@ spec fn runs_along(t: Triangle, from: Point, to: Point) -> Bool {
   (t.a == from and t.b == to) or (t.b == from and t.c == to) or (t.c == from and t.a == to)
 }
 
-spec fn runs(triangles: [Triangle], from: Point, to: Point) -> Int {
+pub spec fn runs(triangles: [Triangle], from: Point, to: Point) -> Int {
   triangles.count(triangle => runs_along(triangle, from, to))
 }
 

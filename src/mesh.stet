@@ -1,9 +1,11 @@
 // Decides whether a mesh can be measured, and measures it.
+part proofs/mesh
+
 import ./bounds { Bounds }
-import ./geometry { Triangle }
-import ./leaks { Leak, is_watertight }
+import ./geometry { Edge, Point, Triangle }
+import ./leaks { Leak, is_watertight, runs }
 import ./shells { Census }
-import ./volume { Volume, signed_specks }
+import ./volume { Volume, determinant, signed_specks }
 
 pub data Solid {
   volume: Volume,
@@ -43,6 +45,33 @@ pub fn measure(triangles: [Triangle]) -> Solid {
     collapsed_count: triangles.size - surface.size,
     shells: census,
   }
+}
+
+pub data Shift { x: Int, y: Int, z: Int }
+
+spec fn leads(shift: Shift, from: Point, to: Point) -> Bool {
+  to.x == from.x + shift.x and to.y == from.y + shift.y and to.z == from.z + shift.z
+}
+
+spec fn carries(shift: Shift, from: Triangle, to: Triangle) -> Bool {
+  leads(shift, from.a, to.a) and leads(shift, from.b, to.b) and leads(shift, from.c, to.c)
+}
+
+spec fn is_moved(here: [Triangle], there: [Triangle], shift: Shift) -> Bool {
+  here.size == there.size and every at in 0..here.size { carries(shift, here[at], there[at]) }
+}
+
+// A mesh that's measured in two places has the same volume in both.
+pub proof fn volume_ignores_position(here: [Triangle], there: [Triangle], shift: Shift) {
+  require is_moved(here, there, shift)
+  claim if measure(here) returns first and measure(there) returns second {
+    first.volume.value() == second.volume.value()
+  }
+
+  collapsed_add_nothing(here, shift)
+  collapsed_add_nothing(there, shift)
+  moving_adds_what_is_swept(here, there, shift)
+  if is_watertight(surface_of(here)) { watertight_sweeps_nothing(surface_of(here), shift) }
 }
 
 pub fn Refusal.message(self) -> Text {
