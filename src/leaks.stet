@@ -1,7 +1,7 @@
 // Finds the edges that keep a mesh from being watertight.
 import ./geometry { Edge, Point, Triangle }
 
-spec fn runs_along(t: Triangle, from: Point, to: Point) -> Bool {
+pub spec fn runs_along(t: Triangle, from: Point, to: Point) -> Bool {
   (t.a == from and t.b == to) or (t.b == from and t.c == to) or (t.c == from and t.a == to)
 }
 

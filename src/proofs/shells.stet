@@ -1,0 +1,93 @@
+// Terms and lemmas for grouping triangles into shells. A group isn't described by following its
+// links, but by the ways of marking the triangles that give both ends of every link the same mark.
+part of shells
+
+spec fn links_lead_back(leaders: [Size]) -> Bool {
+  every at in 0..leaders.size { leaders[at] <= at }
+}
+
+spec fn follows_links(marks: [Size], leaders: [Size]) -> Bool {
+  marks.size >= leaders.size
+    and every at in 0..leaders.size { leaders[at] <= at and marks[at] == marks[leaders[at]] }
+}
+
+spec fn are_joined(leaders: [Size], i: Int, j: Int) -> Bool {
+  every marks: List<Size> {
+    if follows_links(marks, leaders) { marks.get(i) == marks.get(j) }
+  }
+}
+
+spec fn has_same_groups(leaders: [Size], others: [Size]) -> Bool {
+  every marks: List<Size> {
+    follows_links(marks, leaders) == follows_links(marks, others)
+  }
+}
+
+// Only neighbors have been joined, and each edge that's waiting is its triangle's own.
+spec fn is_grouping(leaders: [Size], unpaired: Map<Edge, Size>, triangles: [Triangle]) -> Bool {
+  leaders.size == triangles.size
+    and links_lead_back(leaders)
+    and (every edge, at in unpaired {
+      at < triangles.size and runs_along(triangles[at], edge.from, edge.to)
+    })
+    and (every edge, _ in unpaired { edge.from == edge.to or not unpaired.has(edge.reversed()) })
+    and every marks: List<Size> {
+      if keeps_neighbors_together(marks, triangles) { follows_links(marks, leaders) }
+    }
+}
+
+// A triangle's edge is waiting for its neighbor, or the two have been joined.
+spec fn is_noted(
+  at: Int,
+  edge: Edge,
+  leaders: [Size],
+  unpaired: Map<Edge, Size>,
+  triangles: [Triangle],
+) -> Bool {
+  not is_watertight(triangles)
+    or (unpaired.get(edge) is some(waiting) and waiting == at)
+    or every other in 0..triangles.size {
+      if runs_along(triangles[other], edge.to, edge.from) { are_joined(leaders, at, other) }
+    }
+}
+
+proof fn skipping_a_link(leaders: [Size], at: Int) {
+  require links_lead_back(leaders) and 0 <= at < leaders.size
+  claim has_same_groups(leaders.with_item_at(at, leaders[leaders[at]]), leaders)
+}
+
+proof fn two_on_one_edge(triangles: [Triangle], i: Int, j: Int, from: Point, to: Point) {
+  require 0 <= i < j < triangles.size
+  require runs_along(triangles[i], from, to) and runs_along(triangles[j], from, to)
+  claim runs(triangles, from, to) >= 2
+}
+
+proof fn each_edge_has_one_triangle(triangles: [Triangle]) {
+  claim every i: Int, j: Int, from: Point, to: Point {
+    if 0 <= i < j < triangles.size
+        and runs_along(triangles[i], from, to)
+        and runs_along(triangles[j], from, to) {
+      not is_watertight(triangles)
+    }
+  } by {
+    two_on_one_edge(triangles, i, j, from, to)
+    prove not leaks.is_sound(triangles, from, to)
+  }
+}
+
+proof fn neighbors_are_joined(leaders: [Size], unpaired: Map<Edge, Size>, triangles: [Triangle]) {
+  require is_grouping(leaders, unpaired, triangles)
+  require every i in 0..triangles.size {
+    every edge: Edge {
+      if runs_along(triangles[i], edge.from, edge.to) {
+        is_noted(i, edge, leaders, unpaired, triangles)
+      }
+    }
+  }
+
+  claim every marks: List<Size> {
+    if is_watertight(triangles) and follows_links(marks, leaders) {
+      keeps_neighbors_together(marks, triangles)
+    }
+  }
+}
