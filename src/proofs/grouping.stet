@@ -1,6 +1,6 @@
 // Terms and lemmas for grouping triangles into shells. A group isn't described by following its
 // links, but by the ways of marking the triangles that give both ends of every link the same mark.
-part of shells
+part of grouping
 
 spec fn links_lead_back(leaders: [Size]) -> Bool {
   every at in 0..leaders.size { leaders[at] <= at }
@@ -51,6 +51,22 @@ spec fn is_noted(
     }
 }
 
+// That's so for every edge of the first `count` triangles.
+spec fn all_are_noted(
+  count: Int,
+  leaders: [Size],
+  unpaired: Map<Edge, Size>,
+  triangles: [Triangle],
+) -> Bool {
+  every at in 0..min(count, triangles.size) {
+    every edge: Edge {
+      if runs_along(triangles[at], edge.from, edge.to) {
+        is_noted(at, edge, leaders, unpaired, triangles)
+      }
+    }
+  }
+}
+
 proof fn skipping_a_link(leaders: [Size], at: Int) {
   require links_lead_back(leaders) and 0 <= at < leaders.size
   claim has_same_groups(leaders.with_item_at(at, leaders[leaders[at]]), leaders)
@@ -77,14 +93,7 @@ proof fn each_edge_has_one_triangle(triangles: [Triangle]) {
 
 proof fn neighbors_are_joined(leaders: [Size], unpaired: Map<Edge, Size>, triangles: [Triangle]) {
   require is_grouping(leaders, unpaired, triangles)
-  require every i in 0..triangles.size {
-    every edge: Edge {
-      if runs_along(triangles[i], edge.from, edge.to) {
-        is_noted(i, edge, leaders, unpaired, triangles)
-      }
-    }
-  }
-
+  require all_are_noted(triangles.size, leaders, unpaired, triangles)
   claim every marks: List<Size> {
     if is_watertight(triangles) and follows_links(marks, leaders) {
       keeps_neighbors_together(marks, triangles)
