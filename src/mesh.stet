@@ -3,6 +3,7 @@ part proofs/mesh
 
 import ./bounds { Bounds }
 import ./geometry { Edge, Point, Triangle }
+import ./grouping
 import ./leaks { Leak, is_watertight, runs }
 import ./shells { Census }
 import ./volume { Volume, determinant, signed_specks }
@@ -30,6 +31,15 @@ pub fn measure(triangles: [Triangle]) -> Solid {
   }
 
   claim if succeeds { result.volume.value() > 0 }
+
+  // A piece that's inside out takes no metal away, and only `survey` can refuse a mesh for one.
+  claim if succeeds {
+    result.volume.value()
+      >= shells.material_specks(surface_of(triangles), grouping.label(surface_of(triangles)))
+  }
+
+  claim if fails Refusal.inside_out(_) { shells.survey(surface_of(triangles)) fails _ }
+  claim if fails Refusal.no_volume { signed_specks(surface_of(triangles)) == 0 }
 
   surface = triangles.filter(triangle => not triangle.is_collapsed())
   found = leaks.find(surface)
