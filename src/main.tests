@@ -1,7 +1,7 @@
 // These tests run the real main on a simulated machine.
 import big { Integer }
 import server/scenarios { CommandResult, run_command, start_command, write_file }
-import ./shapes { box, cube, inside_out, point, stl_text }
+import ./shapes { box, cube, inside_out, point, ring, scrambled, stl_text }
 
 const bronze = "--units mm --density 8.8g/cm3 --shrinkage 4.5% --melt-loss 5%"
 
@@ -89,6 +89,20 @@ test "an inside-out shell is a hollow if it's within the model, and is refused i
       "stray.stl: the surface that begins at line 86 faces the other way from the main one, but "
         + "isn't a hollow that lies clear inside it; flip its triangles, or move it",
     )
+  })
+}
+
+test "a slanted ring is charged for less its hollow, but not less a piece in its hole" (seed: u64)
+    with scenarios {
+  scenarios.run(main, autostart: false, () => {
+    command = "ring.stl --units cm --density 9g/cm3 --shrinkage 0% --melt-loss 10%"
+    write_file("ring.stl", stl_text(scrambled(ring() + inside_out(cube(1, 3)), seed)))
+    expect run_command(command).stdout.ends_with("Charge: 5.040 kg\n")
+
+    loose = inside_out(box(point(5, 5, 1), point(7, 7, 3)))
+    write_file("ring.stl", stl_text(scrambled(ring() + loose, seed)))
+    ran = run_command(command)
+    expect ran.exit_code == 1 and ran.stdout == "" and ran.stderr.contains("faces the other way")
   })
 }
 

@@ -1,6 +1,7 @@
 // Meshes for the tests to share.
+import random
 import ./billionths
-import ./geometry { Point, Triangle }
+import ./geometry { Point, Triangle, max_coordinate }
 import ./volume
 
 // A point, in whole units.
@@ -67,4 +68,53 @@ pub fn moved(triangles: [Triangle], move: fn(Point) -> Point) -> List<Triangle> 
 
 pub fn cubic_units(count: Int) -> volume.Volume {
   volume.from_billionths(i128(count) * billionths.one)
+}
+
+// A tetrahedron, which faces outward if a, b and c run anticlockwise when seen from d.
+pub fn tetrahedron(a: Point, b: Point, c: Point, d: Point) -> List<Triangle> {
+  [(a, c, b), (a, b, d), (b, c, d), (c, a, d)].map(((p, q, r)) => Triangle {
+    a: p,
+    b: q,
+    c: r,
+    line: 0,
+  })
+}
+
+// A slab of 12 x 12 x 4 with a hole through it from 4 to 8, which leaves 512 cubic units.
+pub fn ring() -> List<Triangle> {
+  square = [(-1, -1), (1, -1), (1, 1), (-1, 1)]
+  section = [(6, 0), (6, 4), (2, 4), (2, 0)]
+  rims = section.map(((reach, z)) => square.map(((x, y)) => point(6 + reach * x, 6 + reach * y, z)))
+  var triangles = List<Triangle>()
+  for at, rim in rims {
+    next = rims[(at + 1) % 4]
+    for i in 0..4 {
+      j = (i + 1) % 4
+      triangles.push(Triangle { a: rim[i], b: rim[j], c: next[j], line: 0 })
+      triangles.push(Triangle { a: rim[i], b: next[j], c: next[i], line: 0 })
+    }
+  }
+
+  triangles
+}
+
+// Slants, turns, moves and perhaps mirrors a mesh, and reorders its triangles and their corners.
+// None of that changes its volume, or what touches or surrounds what.
+pub fn scrambled(triangles: [Triangle], seed: u64) -> List<Triangle> {
+  var rng = random.new(seed), mixed = copy triangles
+  for _ in 0..4 {
+    slope = rng.below(5) - 2
+    mixed = moved(mixed, p => Point { x: p.y, y: p.z, z: p.x + slope * p.y })
+  }
+
+  mirror = rng.below(2) * 2 - 1
+  shift = List.filled_by(3, _ => rng.below(max_coordinate) - max_coordinate / 2)
+  mixed =
+    moved(mixed, p => Point { x: mirror * p.x + shift[0], y: p.y + shift[1], z: p.z + shift[2] })
+  for edit t in mixed {
+    for _ in 0..rng.below(3) { t = Triangle { a: t.b, b: t.c, c: t.a, line: 0 } }
+  }
+
+  rng.shuffle(edit mixed)
+  numbered(mixed)
 }
