@@ -23,6 +23,12 @@ test "any one flipped triangle is opposed along its three edges" {
   expect leaks.all(leak => leak.fault == :opposed and leak.lines.has(triangles[at].line))
 }
 
+test "an opposed edge is shown with both of its triangles" {
+  triangles = inside_out(cube(0, 1)[..1]) + cube(0, 1)[1..]
+  expect find(triangles)[0].message()
+    == "(0, 0, 0) to (1, 1, 0): its two triangles face opposite ways, at lines 2, 9"
+}
+
 test "two boxes that share an edge crowd it" {
   triangles = numbered(cube(0, 1) + box(point(1, 1, 0), point(2, 2, 1)))
   expect find(triangles).map(leak => leak.message())

@@ -106,6 +106,14 @@ test "a slanted ring is charged for less its hollow, but not less a piece in its
   })
 }
 
+test "the report counts the triangles that were left out" with scenarios {
+  with_tool(() => {
+    write_file("dot.stl", stl_text(cube(0, 100) + cube(7, 7)[..2]))
+    expect run_command("dot.stl {bronze}").stdout
+      .contains("12 triangles, 2 collapsed and left out  1000.000")
+  })
+}
+
 test "the report warns of volume that may have been counted wrongly" with scenarios {
   with_tool(() => {
     write_file("high.stl", stl_text(cube(95, 105)))
