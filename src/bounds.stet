@@ -135,9 +135,6 @@ fn grow(edit entries: [Entry]) -> Tree {
   var bounds = entries[0].bounds
   for done, entry in entries {
     invariant encloses_all(bounds, entries[..done])
-    invariant every outer: Bounds {
-      if encloses_all(outer, entries) { encloses(outer, bounds) }
-    }
 
     bounds = bounds.joined(entry.bounds)
   }

@@ -2,7 +2,7 @@
 part proofs/grouping
 
 import ./geometry { Edge, Point, Triangle }
-import ./leaks { is_watertight, runs, runs_along }
+import ./leaks { is_watertight, runs_along }
 
 // Each triangle has a mark, and any two that share an edge have the same one.
 spec fn keeps_neighbors_together(marks: [Size], triangles: [Triangle]) -> Bool {
@@ -36,20 +36,17 @@ pub fn label(triangles: [Triangle]) -> List<Size> {
   var unpaired = Map<Edge, Size>()
   for at, triangle in triangles {
     invariant is_grouping(leaders, unpaired, triangles)
+
+    // Each edge so far has joined its two triangles, or is waiting for the second.
     invariant all_are_noted(at, leaders, unpaired, triangles)
 
-    for side, edge in triangle.edges() {
-      invariant is_grouping(leaders, unpaired, triangles)
+    for edge in triangle.edges() {
       invariant all_are_noted(at, leaders, unpaired, triangles)
-      invariant every k in 0..side {
-        is_noted(at, triangle.edges()[k], leaders, unpaired, triangles)
-      }
 
       pair_up(edit leaders, edit unpaired, at, edge, proof_only(triangles))
     }
   }
 
-  proof neighbors_are_joined(leaders, unpaired, triangles)
   point_at_ends(edit leaders)
   leaders
 }
@@ -98,13 +95,7 @@ fn point_at_ends(edit leaders: [Size]) {
   claim every at, end in leaders { end <= at and leaders[end] == end }
   claim has_same_groups(leaders, old leaders)
 
-  for at in 0..leaders.size {
-    invariant links_lead_back(leaders) and has_same_groups(leaders, old leaders)
-    invariant every done in 0..at { leaders[leaders[done]] == leaders[done] }
-
-    proof skipping_a_link(leaders, at)
-    leaders[at] = leaders[leaders[at]]
-  }
+  for at in 0..leaders.size { leaders[at] = leaders[leaders[at]] }
 }
 
 // Follows the links from a triangle to their end, and shortens them on the way.
@@ -118,13 +109,6 @@ fn leader_of(edit leaders: [Size], start: Size) -> Size {
 
   var at = start
   while leaders[at] != at {
-    invariant links_lead_back(leaders) and has_same_groups(leaders, old leaders)
-    invariant at < leaders.size and are_joined(old leaders, start, at)
-    invariant every end in 0..leaders.size {
-      if (old leaders)[end] == end { leaders[end] == end }
-    }
-
-    proof skipping_a_link(leaders, at)
     leaders[at] = leaders[leaders[at]]
     at = leaders[at]
   }

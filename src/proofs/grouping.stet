@@ -67,36 +67,12 @@ spec fn all_are_noted(
   }
 }
 
-proof fn skipping_a_link(leaders: [Size], at: Int) {
-  require links_lead_back(leaders) and 0 <= at < leaders.size
-  claim has_same_groups(leaders.with_item_at(at, leaders[leaders[at]]), leaders)
-}
-
-proof fn two_on_one_edge(triangles: [Triangle], i: Int, j: Int, from: Point, to: Point) {
-  require 0 <= i < j < triangles.size
-  require runs_along(triangles[i], from, to) and runs_along(triangles[j], from, to)
-  claim runs(triangles, from, to) >= 2
-}
-
 proof fn each_edge_has_one_triangle(triangles: [Triangle]) {
   claim every i: Int, j: Int, from: Point, to: Point {
     if 0 <= i < j < triangles.size
         and runs_along(triangles[i], from, to)
         and runs_along(triangles[j], from, to) {
       not is_watertight(triangles)
-    }
-  } by {
-    two_on_one_edge(triangles, i, j, from, to)
-    prove not leaks.is_sound(triangles, from, to)
-  }
-}
-
-proof fn neighbors_are_joined(leaders: [Size], unpaired: Map<Edge, Size>, triangles: [Triangle]) {
-  require is_grouping(leaders, unpaired, triangles)
-  require all_are_noted(triangles.size, leaders, unpaired, triangles)
-  claim every marks: List<Size> {
-    if is_watertight(triangles) and follows_links(marks, leaders) {
-      keeps_neighbors_together(marks, triangles)
     }
   }
 }

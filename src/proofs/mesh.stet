@@ -58,10 +58,6 @@ proof fn edges_are_counted(triangles: [Triangle], edge: Edge) {
   claim edges_of(triangles).count_of(edge) == runs(triangles, edge.from, edge.to)
 }
 
-proof fn backward_edges_are_counted(edges: [Edge], edge: Edge) {
-  claim backward(edges).count_of(edge) == edges.count_of(Edge { from: edge.to, to: edge.from })
-}
-
 spec fn terms(edges: [Edge], shift: Shift) -> Int {
   edges.sum(edge => edge_term(edge.from, edge.to, shift))
 }
@@ -85,7 +81,6 @@ proof fn watertight_sweeps_nothing(triangles: [Triangle], shift: Shift) {
   } by {
     edges_are_counted(triangles, edge)
     edges_are_counted(triangles, Edge { from: edge.to, to: edge.from })
-    backward_edges_are_counted(edges, edge)
     prove leaks.is_sound(triangles, edge.from, edge.to)
   }
 

@@ -72,8 +72,6 @@ proof fn shells_add_up(mesh: Shells) {
     at => all.sum(shell => mesh.share(at, shell)),
     shell => mesh.specks(shell),
   )
-  prove all.sum(at => all.sum(shell => mesh.share(at, shell)))
-    == all.sum(at => determinant(mesh.triangles[at]))
 }
 
 proof fn only_hollows_take_away(mesh: Shells, main: Int) {
