@@ -9,6 +9,10 @@
 - **Must a core lie inside the model?** The spec just subtracts cores, and one that's given as a
   volume has no position. So each is subtracted whole. A core that sticks out of the model or
   overlaps another takes away too much, and the user has to give only the part that displaces wax.
+- **Should a surface that passes through itself be refused?** It's watertight as the spec defines
+  that, so it's measured, with no warning. A lobe of it that's inside out is then subtracted, and the
+  pour is short. Rule 5 covers only a piece that's a separate surface. Finding such a lobe would mean
+  testing every triangle of every mesh against those near it.
 
 ## Rules that must always hold
 1. The metal that's left after melt loss and shrinkage fills the casting and every sprue.

@@ -44,25 +44,50 @@ short. Pieces that overlap are counted twice. The report warns where either look
 can't see every case, nor a surface that passes through itself.
 
 It exits with 1 if a mesh or the cores are refused, 2 for a wrong option or a file that can't be
-opened, and 3 if the report couldn't be written. Two million triangles take about 5 s and 750 MB.
+opened, and 3 if the report couldn't be written, or 141 if that's because its reader went away. Two
+million triangles take about 5 s and 750 MB.
 
 ## What's proved
 
-These hold for the numbers as they were read, to nine places.
+These hold for the numbers as they were read, to nine places, in any run that doesn't crash.
 
-- What's left of the charge after melt loss and shrinkage fills the casting and every sprue, and a
-  thousandth of a unit less wouldn't. The charge is never zero.
-- No charge is worked out if the cores add up to the model or more, and that's the only way in which
-  the calculation refuses a job.
+**The charge**
+
+- What's left of the printed charge after melt loss and shrinkage fills the casting and every sprue,
+  and a thousandth of a unit less wouldn't. The charge is never zero.
+- **That proof takes every core to lie wholly inside the model and clear of the others,** since its
+  casting is just the model's volume less all the cores'. Nothing enforces that. If a core sticks
+  out, or overlaps another core or another piece of itself, the pour can be short.
+- The charge is worked from the options that were read and from every mesh that they name, and the
+  `Charge:` line shows exactly that figure, in the unit that was asked for.
+- No report is printed if an option or any file is refused, or if the cores add up to the model or
+  more. Once the meshes are measured, those cores are the only reason to refuse a job.
+- A job exits with 0 only if its report was written, and with 3 if writing it gave an error.
+- The units have their defined sizes. Each sprue's volume is rounded up, with pi as
+  3.141592653589793239, and "a thousandth less" is judged by that volume.
+
+**The meshes**
+
 - A mesh is refused as leaky exactly when some edge doesn't join two consistently facing triangles,
   once collapsed triangles are left out. The check finds every bad edge, and no good one.
 - A mesh's volume is above zero, and is exactly the size of the sum of the signed tetrahedra between
-  its triangles and the origin.
+  its triangles and the origin. If it's moved without turning and measured again, that's unchanged.
+- A watertight mesh is split into exactly the surfaces that its shared edges make.
+- A mesh is refused if a surface faces the other way from the largest and isn't a hollow, and is
+  never refused for one that is. Its volume is at least that of all the surfaces that aren't hollows,
+  whichever way they face, less the hollows.
+- To those proofs, a hollow is a surface that passes two exact tests: none of its triangles touches
+  another surface's, and the crossings of a ray from one corner put it in material. A surface that
+  passes through itself counts as one, so a part of it that's inside out does take metal away.
 
 ## What's only tested
 
-- Reading STL files, numbers and options, passing them to the calculation, and printing the report.
-- The sizes of the units and the value of pi, which the proofs take as given.
-- That the sum of tetrahedra is the space inside the mesh, wherever it sits.
-- Telling a hollow from a piece that's inside out, and the warnings.
-- Printing the bad edges that were found, with their reasons and line numbers.
+- Reading STL files, numbers and options: that good ones are read whole, and bad ones are refused.
+- The report's rows above the charge, which are compared with exact fractions in all the units, and
+  its counts and warnings.
+- That the figure for pi is above the true one, by less than 10^-18.
+- That the sum of tetrahedra is the space inside the mesh, that turning or mirroring doesn't change
+  it, and that where a mesh sits doesn't decide whether it's refused.
+- That the two tests for a hollow pick out the real ones. They're tried on boxes, tetrahedra, rings,
+  nested shells and a ball, most of them also slanted, turned and shuffled.
+- Printing the bad edges that were found, the other error messages, and exit codes 1, 2 and 141.
