@@ -139,6 +139,17 @@ test "the report warns of volume that may have been counted wrongly" with scenar
   })
 }
 
+// This casting needs 657 cm3, and the core is taken from that a second time.
+test "a core that fills a hollow which the wax already has gets a warning" with scenarios {
+  with_tool(() => {
+    write_file("hollow.stl", stl_text(cube(0, 100) + inside_out(cube(15, 85))))
+    write_file("plug.stl", stl_text(cube(15, 85)))
+    expect run_command("hollow.stl --core plug.stl {bronze}").stdout.ends_with(
+      " kg\nWarning: plug.stl isn't all in the wax, or overlaps itself; the pour may be short.\n"
+    )
+  })
+}
+
 test "cores that use up the model are an error" with scenarios {
   with_tool(() => {
     expect run_command("model.stl {bronze} --core core.stl --core-volume 488000 --sprue 900x90")
