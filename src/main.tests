@@ -1,7 +1,8 @@
 // These tests run the real main on a simulated machine.
 import big { Integer }
 import server/scenarios { CommandResult, run_command, start_command, write_file }
-import ./shapes { box, cube, inside_out, point, ring, scrambled, stl_text }
+import ./geometry { Triangle }
+import ./shapes { box, cube, inside_out, point, ring, scrambled, stl_text, tube }
 
 const bronze = "--units mm --density 8.8g/cm3 --shrinkage 4.5% --melt-loss 5%"
 
@@ -147,6 +148,70 @@ test "a core that fills a hollow which the wax already has gets a warning" with 
     expect run_command("hollow.stl --core plug.stl {bronze}").stdout.ends_with(
       " kg\nWarning: plug.stl isn't all in the wax, or overlaps itself; the pour may be short.\n"
     )
+  })
+}
+
+// Runs a job whose meshes are all posed in the same way.
+fn warns_of_short_pour(wax: [Triangle], cores: [List<Triangle>], seed: u64) -> Bool {
+  write_file("wax.stl", stl_text(scrambled(wax, seed)))
+  var command = "wax.stl {bronze}"
+  for at, core in cores {
+    write_file("core{at}.stl", stl_text(scrambled(core, seed)))
+    command += " --core core{at}.stl"
+  }
+
+  ran = run_command(command)
+  expect ran.exit_code == 0
+  ran.stdout.contains("the pour may be short")
+}
+
+type Start = Int where 0 <= it <= 9
+type Extent = Int where 1 <= it <= 3
+
+test "I'm warned just if a core takes away wax that isn't there, though it may be flush" (
+  spans: [(Start, Extent); 3],
+  seed: u64,
+) with scenarios {
+  [x, y, z] = spans
+  core = box(point(x.0, y.0, z.0 % 4), point(x.0 + x.1, y.0 + y.1, z.0 % 4 + z.1))
+
+  // The unit cubes of the core, each by its lowest corner.
+  var is_all_in_wax = true
+  for i in x.0..x.0 + x.1 {
+    for j in y.0..y.0 + y.1 {
+      for k in z.0 % 4..z.0 % 4 + z.1 {
+        is_in_hole = 4 <= i < 8 and 4 <= j < 8
+        is_in_hollow = 1 <= i < 3 and 1 <= j < 3 and 1 <= k < 3
+        if k >= 4 or is_in_hole or is_in_hollow { is_all_in_wax = false }
+      }
+    }
+  }
+
+  scenarios.run(main, autostart: false, () => {
+    wax = ring() + inside_out(cube(1, 3))
+    expect warns_of_short_pour(wax, [core], seed) == not is_all_in_wax
+    expect warns_of_short_pour(wax, [inside_out(core)], seed) == not is_all_in_wax
+  })
+}
+
+// A square bar that runs twice around a square, and is `rise` higher the second time. Its one
+// surface passes through itself.
+fn coil(rise: Int) -> List<Triangle> {
+  square = [(-1, -1), (1, -1), (1, 1), (-1, 1)]
+  sections = List.filled_by(9, at => {
+    (x, y) = square[at % 4]
+    [(6, 0), (6, 4), (2, 4), (2, 0)].map(((reach, z)) => {
+      point(reach * x, reach * y, z + at % 8 / 4 * rise)
+    })
+  })
+
+  tube(sections)
+}
+
+test "I'm warned if a core takes the same wax away twice" (rise: Extent, seed: u64) with scenarios {
+  scenarios.run(main, autostart: false, () => {
+    expect warns_of_short_pour(cube(-9, 9), [coil(rise)], seed)
+    expect warns_of_short_pour(cube(-9, 9), [cube(0, 4), cube(rise, 5)], seed)
   })
 }
 

@@ -85,9 +85,14 @@ pub fn ring() -> List<Triangle> {
   square = [(-1, -1), (1, -1), (1, 1), (-1, 1)]
   section = [(6, 0), (6, 4), (2, 4), (2, 0)]
   rims = section.map(((reach, z)) => square.map(((x, y)) => point(6 + reach * x, 6 + reach * y, z)))
+  tube(rims + [rims[0]])
+}
+
+// Joins each rim of four corners to the next, and leaves the ends open.
+pub fn tube(rims: [List<Point>]) -> List<Triangle> {
   var triangles = List<Triangle>()
-  for at, rim in rims {
-    next = rims[(at + 1) % 4]
+  for at in 1..rims.size {
+    (rim, next) = (rims[at - 1], rims[at])
     for i in 0..4 {
       j = (i + 1) % 4
       triangles.push(Triangle { a: rim[i], b: rim[j], c: next[j], line: 0 })
