@@ -38,6 +38,8 @@
   other surface. If not, the mesh is refused.
 - A warning doesn't change the charge or the exit code. There's one for a mesh of several pieces, a
   core whose bounding box leaves the model's, and two cores whose bounding boxes meet.
+- There's also a warning for a core that's out of the wax, or overlaps itself, by more than about a
+  thousandth of the casting's volume. A core that's only flush with the wax gets none.
 - Every mesh is checked, even after one has been refused.
 - A coordinate may be up to a billion units from zero, and any other number up to 10^27.
 - An option's digits beyond the ninth place are rounded the way that asks for more metal.

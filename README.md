@@ -40,8 +40,10 @@ That prints:
 Two vertices match if their coordinates are the same when rounded to nine decimal places.
 
 Each core is subtracted whole, so give only the part that's inside the model, or the pour will be
-short. Pieces that overlap are counted twice. The report warns where either looks possible, but it
-can't see every case, nor a surface that passes through itself.
+short. If the wax is meshed with its hollow, don't give the core that fills it as well. Pieces that
+overlap are counted twice. The report warns where either looks possible, but it can't check a
+`--core-volume`, or see a model's surface that passes through itself. It looks for a core that's out
+of the wax along a grid of rays, so it can miss a very small or thin part.
 
 It exits with 1 if a mesh or the cores are refused, 2 for a wrong option or a file that can't be
 opened, and 3 if the report couldn't be written, or 141 if that's because its reader went away. Two

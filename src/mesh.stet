@@ -11,9 +11,10 @@ import ./volume { Volume, determinant, signed_specks }
 pub data Solid {
   volume: Volume,
   bounds: Bounds,
-  triangle_count: Size,
+  is_inside_out: Bool,
   collapsed_count: Size,
   shells: Census,
+  surface: List<Triangle>,  // without the collapsed triangles
 }
 
 pub type Refusal = leaky(List<Leak>) | inside_out(line: Int) | no_volume
@@ -46,14 +47,15 @@ pub fn measure(triangles: [Triangle]) -> Solid {
   if not found.is_empty() { fail Refusal.leaky(found) }
 
   census = shells.survey(surface) catch e { fail Refusal.inside_out(e.line) }
-  enclosed = volume.enclosed_by(surface).abs()
+  enclosed = volume.enclosed_by(surface)
   if enclosed.is_zero() { fail Refusal.no_volume }
   Solid {
-    volume: enclosed,
+    volume: enclosed.abs(),
     bounds: bounds.of_mesh(surface),
-    triangle_count: surface.size,
+    is_inside_out: enclosed.negative,
     collapsed_count: triangles.size - surface.size,
     shells: census,
+    surface,
   }
 }
 

@@ -4,6 +4,7 @@ import unicode
 import ./billionths
 import ./charge { Fraction, Job, Steps }
 import ./mesh { Solid }
+import ./probe
 import ./quantities { CoreVolume, LengthUnit, WeightUnit }
 import ./volume { Volume }
 
@@ -74,13 +75,13 @@ pub fn text(model: MeshFile, cores: [Core], job: Job, steps: Steps) -> Text {
   var report = "The model measures {sides} {unit}.\n\n"
   report += unicode.format_table(rows, [:left, :left, :right, :left])
   report += "\nCharge: {to_melt} {weight_unit}\n"
-  for warning in warnings(model, cores) { report += "Warning: {warning}.\n" }
+  for warning in warnings(model, cores, steps.casting) { report += "Warning: {warning}.\n" }
   report
 }
 
 // These aren't errors, since a core's file needn't have it in its place in the model, and pieces
 // needn't overlap.
-fn warnings(model: MeshFile, cores: [Core]) -> List<Text> {
+fn warnings(model: MeshFile, cores: [Core], casting: Volume) -> List<Text> {
   var found = List<Text>()
   if model.solid.shells.pieces > 1 {
     found.push("{model.name} has several pieces; if they overlap, the charge is more than you need")
@@ -91,6 +92,8 @@ fn warnings(model: MeshFile, cores: [Core]) -> List<Text> {
   for at, core in files {
     if not model.solid.bounds.holds(core.solid.bounds) {
       found.push("{core.name} reaches outside the model; if the core really sticks out, {short}")
+    } else if matters(probe.misplaced_specks(core.solid, model.solid), casting) {
+      found.push("{core.name} isn't all in the wax, or overlaps itself; {short}")
     }
 
     if core.solid.shells.pieces > 1 {
@@ -106,9 +109,15 @@ fn warnings(model: MeshFile, cores: [Core]) -> List<Text> {
   found
 }
 
+// Surfaces that are meant to be flush cross by a little, as their corners are rounded, so a warning
+// takes more than a thousandth of the casting.
+fn matters(specks: F64, casting: Volume) -> Bool {
+  1000.0 * specks > (casting.to_float() else panic("a mesh's volume fits in a float"))
+}
+
 fn describe(file: MeshFile) -> Text {
   solid = file.solid
-  var text = "{file.name}, {solid.triangle_count} triangles"
+  var text = "{file.name}, {solid.surface.size} triangles"
   if solid.collapsed_count > 0 { text += ", {solid.collapsed_count} collapsed and left out" }
   if solid.shells.pieces > 1 { text += ", {solid.shells.pieces} pieces" }
   if solid.shells.hollows > 0 {
