@@ -1,8 +1,8 @@
 // These tests run the real main on a simulated machine.
 import big { Integer }
 import server/scenarios { CommandResult, run_command, start_command, write_file }
-import ./geometry { Triangle }
-import ./shapes { box, cube, inside_out, point, ring, scrambled, stl_text, tube }
+import ./geometry { Point, Triangle }
+import ./shapes { box, cube, inside_out, moved, point, ring, scrambled, stl_text, tube }
 
 const bronze = "--units mm --density 8.8g/cm3 --shrinkage 4.5% --melt-loss 5%"
 
@@ -212,6 +212,19 @@ test "I'm warned if a core takes the same wax away twice" (rise: Extent, seed: u
   scenarios.run(main, autostart: false, () => {
     expect warns_of_short_pour(cube(-9, 9), [coil(rise)], seed)
     expect warns_of_short_pour(cube(-9, 9), [cube(0, 4), cube(rise, 5)], seed)
+  })
+}
+
+// The top of this box slopes down through its floor. That leaves wedges of 333 and 83 cm3, and the
+// second is inside out.
+test "a surface that passes through itself and turns inside out gets a warning" with scenarios {
+  with_tool(() => {
+    twisted = moved(cube(0, 100), p => if p.x == 0 { p } else { Point { ..p, z: -p.z / 2 } })
+    write_file("twisted.stl", stl_text(twisted))
+    expect run_command("twisted.stl {bronze}").stdout.ends_with(
+      " kg\nWarning: twisted.stl passes through itself, and the part that's inside out was "
+        + "subtracted; the pour may be short.\n"
+    )
   })
 }
 
