@@ -200,7 +200,7 @@ fn coil(rise: Int) -> List<Triangle> {
   square = [(-1, -1), (1, -1), (1, 1), (-1, 1)]
   sections = List.filled_by(9, at => {
     (x, y) = square[at % 4]
-    [(6, 0), (6, 4), (2, 4), (2, 0)].map(((reach, z)) => {
+    [(6, 0), (2, 0), (2, 4), (6, 4)].map(((reach, z)) => {
       point(reach * x, reach * y, z + at % 8 / 4 * rise)
     })
   })
@@ -225,6 +225,46 @@ test "a surface that passes through itself and turns inside out gets a warning" 
       " kg\nWarning: twisted.stl passes through itself, and the part that's inside out was "
         + "subtracted; the pour may be short.\n"
     )
+  })
+}
+
+// A bar whose top is at each of these heights in turn. It's inside out where that's below its
+// floor.
+fn wavy_bar(heights: [Int]) -> List<Triangle> {
+  rims = List.filled_by(heights.size, x => {
+    [(0, 0), (1, 0), (1, heights[x]), (0, heights[x])].map(((y, z)) => point(x, y, z))
+  })
+
+  var triangles = tube(rims)
+  for rim in [rims[0].reversed(), rims[rims.size - 1]] {
+    for i in 1..3 {
+      triangles.push(Triangle { a: rim[0], b: rim[i], c: rim[i + 1], line: 0 })
+    }
+  }
+
+  triangles
+}
+
+test "I'm warned just if part of a surface is inside out, even beside a sound piece" (
+  tops: [(Extent, Bool); 4],
+  seed: u64,
+) with scenarios {
+  heights = tops.map(((height, is_below)) => if is_below { -height } else { height })
+  is_twisted = heights.any(height => height < 0) and heights.any(height => height > 0)
+  twice_volume = heights.sum() + heights[1] + heights[2]
+  bar = if twice_volume < 0 { inside_out(wavy_bar(heights)) } else { wavy_bar(heights) }
+  scenarios.run(main, autostart: false, () => {
+    expect warns_of_short_pour(bar + cube(4, 6), [], seed) == is_twisted
+    if twice_volume != 0 { expect warns_of_short_pour(bar, [], seed) == is_twisted }
+  })
+}
+
+test "I'm warned if a hollow passes through itself, and so is subtracted twice" (
+  rise: Extent,
+  seed: u64,
+) with scenarios {
+  scenarios.run(main, autostart: false, () => {
+    expect warns_of_short_pour(cube(-9, 9) + inside_out(coil(rise)), [], seed)
   })
 }
 
