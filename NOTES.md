@@ -9,10 +9,12 @@
 - **Must a core lie inside the model?** The spec just subtracts cores, and one that's given as a
   volume has no position. So each is subtracted whole. A core that sticks out of the model or
   overlaps another takes away too much, and the user has to give only the part that displaces wax.
+  That gets only a warning, since a core's file needn't have it in its place. If it always will, such
+  a job could be refused.
 - **Should a surface that passes through itself be refused?** It's watertight as the spec defines
-  that, so it's measured, with no warning. A lobe of it that's inside out is then subtracted, and the
-  pour is short. Rule 5 covers only a piece that's a separate surface. Finding such a lobe would mean
-  testing every triangle of every mesh against those near it.
+  that, and sculpted meshes often have harmless folds, so it's measured. A part that's left inside
+  out is then subtracted, and the pour is short, with only a warning. Rule 5 covers only a piece
+  that's a separate surface.
 
 ## Rules that must always hold
 1. The metal that's left after melt loss and shrinkage fills the casting and every sprue.
@@ -38,8 +40,9 @@
   other surface. If not, the mesh is refused.
 - A warning doesn't change the charge or the exit code. There's one for a mesh of several pieces, a
   core whose bounding box leaves the model's, and two cores whose bounding boxes meet.
-- There's also a warning for a core that's out of the wax, or overlaps itself, by more than about a
-  thousandth of the casting's volume. A core that's only flush with the wax gets none.
+- There's also a warning for a core that's out of the wax or overlaps itself, and for a part of the
+  model that's inside out. Each has to come to more than about a thousandth of the casting's volume,
+  so a core that's only flush with the wax gets none.
 - Every mesh is checked, even after one has been refused.
 - A coordinate may be up to a billion units from zero, and any other number up to 10^27.
 - An option's digits beyond the ninth place are rounded the way that asks for more metal.

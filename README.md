@@ -41,9 +41,12 @@ Two vertices match if their coordinates are the same when rounded to nine decima
 
 Each core is subtracted whole, so give only the part that's inside the model, or the pour will be
 short. If the wax is meshed with its hollow, don't give the core that fills it as well. Pieces that
-overlap are counted twice. The report warns where either looks possible, but it can't check a
-`--core-volume`, or see a model's surface that passes through itself. It looks for a core that's out
-of the wax along a grid of rays, so it can miss a very small or thin part.
+overlap are counted twice. If a surface passes through itself, any part that's left inside out is
+subtracted.
+
+The report warns where any of those looks possible, but **a warning doesn't change the charge or the
+exit code.** It looks for misplaced cores and inside-out parts along a grid of rays, so it can miss
+a very small or thin one, and it can't check where a `--core-volume` is.
 
 It exits with 1 if a mesh or the cores are refused, 2 for a wrong option or a file that can't be
 opened, and 3 if the report couldn't be written, or 141 if that's because its reader went away. Two

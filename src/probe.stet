@@ -8,6 +8,13 @@ import ./geometry { Point, Triangle }
 import ./mesh { Solid }
 import ./volume { specks_per_cube }
 
+// The specks that a model's own surface takes away, where it's passed through itself.
+pub fn inside_out_specks(wax: Solid) -> F64 {
+  var grid = Grid.over(wax.bounds)
+  grid.add(wax, :wax)
+  grid.specks((in_wax, _) => max(-in_wax, 0))
+}
+
 // The specks of a core that are outside the wax, or are inside the core more than once.
 pub fn misplaced_specks(core: Solid, wax: Solid) -> F64 {
   var grid = Grid.over(core.bounds)

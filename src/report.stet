@@ -88,6 +88,12 @@ fn warnings(model: MeshFile, cores: [Core], casting: Volume) -> List<Text> {
   }
 
   short = "the pour may be short"
+  if matters(probe.inside_out_specks(model.solid), casting) {
+    found.push(
+      "{model.name} passes through itself, and the part that's inside out was subtracted; {short}"
+    )
+  }
+
   files = cores.filter_map(core => if core is :meshed(file) { file } else { none })
   for at, core in files {
     if not model.solid.bounds.holds(core.solid.bounds) {
