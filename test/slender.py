@@ -1,0 +1,46 @@
+#!/usr/bin/env python3
+"""Runs the built program on hollow shapes as CAD programs mesh them, in long, thin triangles.
+
+Those triangles' boxes meet thousands of others, and the check of a hollow looks at each such pair.
+"""
+import math
+import os
+import subprocess
+
+OPTIONS = "--units mm --density 1g/cm3 --shrinkage 0% --melt-loss 0% --weight-units g".split()
+SIDES = 3000
+TIME_LIMIT = 20
+
+
+def turned(profile):
+    """Yields the outward triangles of a profile of (radius, height) that's spun about the z axis."""
+    angles = [2 * math.pi * (step % SIDES) / SIDES for step in range(SIDES + 1)]
+    rows = [[(r * math.cos(a), r * math.sin(a), z) for a in angles] for r, z in profile]
+    for lower, upper in zip(rows, rows[1:]):
+        for step in range(SIDES):
+            yield lower[step], lower[step + 1], upper[step + 1]
+            yield lower[step], upper[step + 1], upper[step]
+
+
+def check(name, outside, inside, cubic_mm):
+    triangles = [*turned(outside), *turned(inside[::-1])]
+    with open(name, "w") as file:
+        file.write("solid\n")
+        for triangle in triangles:
+            corners = "".join("vertex %e %e %e\n" % corner for corner in triangle)
+            file.write(f"facet normal 0 0 0\nouter loop\n{corners}endloop\nendfacet\n")
+        file.write("endsolid\n")
+
+    command = [os.environ["PROGRAM"], name, *OPTIONS]
+    ran = subprocess.run(command, capture_output=True, text=True, timeout=TIME_LIMIT)
+    assert ran.returncode == 0, ran.stderr[:1000]
+    assert "1 hollow" in ran.stdout and "Warning" not in ran.stdout, ran.stdout
+    charge = float(ran.stdout.split("Charge: ")[1].split()[0])
+    assert math.isclose(charge, cubic_mm / 1000, rel_tol=1e-4), ran.stdout
+
+
+def cone(radius, base, tip):
+    return [(0, base), (radius, base), (0, tip)]
+
+
+check("cone.stl", cone(100, 0, 300), cone(94, 4, 285), math.pi / 3 * (100**2 * 300 - 94**2 * 281))
