@@ -22,12 +22,25 @@ def turned(profile):
             yield lower[step], upper[step + 1], upper[step]
 
 
-def check(name, outside, inside, cubic_mm):
+def posed(corner, tilt, scale):
+    x, y, z = corner
+    cos, sin = math.cos(tilt), math.sin(tilt)
+    y, z = cos * y - sin * z, sin * y + cos * z
+    x, z = cos * x - sin * z, sin * x + cos * z
+    return scale * x, scale * y, scale * z
+
+
+def enclosed(profile):
+    slices = zip(profile, profile[1:])
+    return sum(math.pi / 3 * (r * r + r * s + s * s) * (top - z) for (r, z), (s, top) in slices)
+
+
+def check(name, outside, inside, tilt, scale):
     triangles = [*turned(outside), *turned(inside[::-1])]
     with open(name, "w") as file:
         file.write("solid\n")
         for triangle in triangles:
-            corners = "".join("vertex %e %e %e\n" % corner for corner in triangle)
+            corners = "".join("vertex %e %e %e\n" % posed(c, tilt, scale) for c in triangle)
             file.write(f"facet normal 0 0 0\nouter loop\n{corners}endloop\nendfacet\n")
         file.write("endsolid\n")
 
@@ -36,6 +49,7 @@ def check(name, outside, inside, cubic_mm):
     assert ran.returncode == 0, ran.stderr[:1000]
     assert "1 hollow" in ran.stdout and "Warning" not in ran.stdout, ran.stdout
     charge = float(ran.stdout.split("Charge: ")[1].split()[0])
+    cubic_mm = (enclosed(outside) - enclosed(inside)) * scale**3
     assert math.isclose(charge, cubic_mm / 1000, rel_tol=1e-4), ran.stdout
 
 
@@ -43,4 +57,11 @@ def cone(radius, base, tip):
     return [(0, base), (radius, base), (0, tip)]
 
 
-check("cone.stl", cone(100, 0, 300), cone(94, 4, 285), math.pi / 3 * (100**2 * 300 - 94**2 * 281))
+def drum(radius, base, top):
+    return [(0, base), (radius, base), (radius, top), (0, top)]
+
+
+# The largest scale puts corners near the limit of a billion units, where products are widest.
+for tilt, scale in [(0, 1), (0.7, 1), (0.7, 2e6)]:
+    check("cone.stl", cone(100, 0, 300), cone(94, 4, 285), tilt, scale)
+    check("drum.stl", drum(100, 0, 300), drum(96, 4, 296), tilt, scale)
