@@ -1,6 +1,7 @@
 // Exact tests of whether triangles touch, and of whether a surface surrounds a point.
-import big { Integer }
-import ./geometry { Edge, Point, Triangle }
+part proofs/contact
+
+import ./geometry { Edge, Point, Triangle, max_coordinate }
 
 // Six times the volume of a tetrahedron. It's positive if p is on the side that a, b and c face.
 spec fn orientation(a: Point, b: Point, c: Point, p: Point) -> Int {
@@ -60,8 +61,23 @@ pub spec fn crossing(p: Point, t: Triangle) -> Int {
 pub fn touch(first: Triangle, second: Triangle) -> Bool {
   claim result == touching(first, second)
 
+  // Long, thin triangles bring millions of pairs here, and this settles nearly all of them.
+  if is_beside(first, second) or is_beside(second, first) { return false }
+
   first.edges().any(edge => reaches(edge, second))
     or second.edges().any(edge => reaches(edge, first))
+}
+
+// Returns true if a triangle is wholly on one side of the other's plane.
+fn is_beside(triangle: Triangle, other: Triangle) -> Bool {
+  claim if result {
+    not touching(triangle, other) and not touching(other, triangle)
+  }
+
+  plane = Plane.through(other.a, other.b, other.c)
+  side = plane.side_of(triangle.a)
+  proof one_side_is_apart(other, triangle)
+  side != 0 and plane.side_of(triangle.b) == side and plane.side_of(triangle.c) == side
 }
 
 fn reaches(edge: Edge, triangle: Triangle) -> Bool {
@@ -102,10 +118,35 @@ fn side_from_above(from: Point, to: Point, point: Point) -> Int {
 fn side_of_plane(a: Point, b: Point, c: Point, point: Point) -> Int {
   claim result == orientation(a, b, c, point).sign()
 
+  Plane.through(a, b, c).side_of(point)
+}
+
+const max_side = 2 * max_coordinate
+type Area = i128 where -2 * i128(max_side) * max_side <= it <= 2 * i128(max_side) * max_side
+
+// A point on a plane, and the parts of its normal.
+type Plane { origin: Point, x: Area, y: Area, z: Area }
+
+spec fn Plane.height_of(self, p: Point) -> Int {
+  Int(@x) * (p.x - @origin.x) + Int(@y) * (p.y - @origin.y) + Int(@z) * (p.z - @origin.z)
+}
+
+fn Plane.through(a: Point, b: Point, c: Point) -> Plane {
+  claim every p: Point { result.height_of(p) == orientation(a, b, c, p) }
+
   (ux, uy, uz) = (i128(b.x - a.x), i128(b.y - a.y), i128(b.z - a.z))
   (vx, vy, vz) = (c.x - a.x, c.y - a.y, c.z - a.z)
-  x = Integer.from_i128(uy * vz - uz * vy).mul_int(point.x - a.x)
-  y = Integer.from_i128(uz * vx - ux * vz).mul_int(point.y - a.y)
-  z = Integer.from_i128(ux * vy - uy * vx).mul_int(point.z - a.z)
-  x.add(y).add(z).sign()
+  Plane { origin: a, x: uy * vz - uz * vy, y: uz * vx - ux * vz, z: ux * vy - uy * vx }
+}
+
+const low_bits: i128 = (1 << 62) - 1
+
+// The height is too wide for an i128, so it's worked in two halves. A big.Integer would allocate.
+fn Plane.side_of(self, point: Point) -> Int {
+  claim result == @height_of(point).sign()
+
+  (dx, dy, dz) = (point.x - @origin.x, point.y - @origin.y, point.z - @origin.z)
+  low = (@x & low_bits) * dx + (@y & low_bits) * dy + (@z & low_bits) * dz
+  high = (@x >> 62) * dx + (@y >> 62) * dy + (@z >> 62) * dz + (low >> 62)
+  Int(if high != 0 { high.sign() } else { (low & low_bits).sign() })
 }
