@@ -46,11 +46,12 @@ subtracted.
 
 The report warns where any of those looks possible, but **a warning doesn't change the charge or the
 exit code.** It looks for misplaced cores and inside-out parts along a grid of rays, so it can miss
-a very small or thin one, and it can't check where a `--core-volume` is.
+one that's tiny beside the size of its whole mesh. It can't check where a `--core-volume` is.
 
 It exits with 1 if a mesh or the cores are refused, 2 for a wrong option or a file that can't be
 opened, and 3 if the report couldn't be written, or 141 if that's because its reader went away. Two
-million triangles take about 5 s and 750 MB.
+million small triangles take 5 to 7 s and 750 MB. A hollow mesh of long, thin ones is slower: a
+tilted drum of 32,000 takes 4 s, and twice as many take four times as long.
 
 ## What's proved
 
@@ -89,7 +90,9 @@ These hold for the numbers as they were read, to nine places, in any run that do
 
 - Reading STL files, numbers and options: that good ones are read whole, and bad ones are refused.
 - The report's rows above the charge, which are compared with exact fractions in all the units, and
-  its counts and warnings.
+  its counts.
+- The warnings. Those for misplaced cores and inside-out parts rest on estimates, and are tried on
+  drawn shapes in many poses.
 - That the figure for pi is above the true one, by less than 10^-18.
 - That the sum of tetrahedra is the space inside the mesh, that turning or mirroring doesn't change
   it, and that where a mesh sits doesn't decide whether it's refused.
