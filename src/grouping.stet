@@ -35,6 +35,7 @@ pub fn label(triangles: [Triangle]) -> List<Size> {
   var leaders = List<Size>.filled_by(triangles.size, at => at)
   var unpaired = Map<Edge, Size>()
   for at, triangle in triangles {
+    // Only neighbors have been joined. Without this, the proof takes a long search.
     invariant is_grouping(leaders, unpaired, triangles)
 
     // Each edge so far has joined its two triangles, or is waiting for the second.

@@ -5,7 +5,6 @@ part of contact
 proof fn one_side_is_apart(s: Triangle, t: Triangle) {
   claim if is_to_one_side(t, s.a, s.b, s.c) { not touching(s, t) and not touching(t, s) }
 
-  any_corner_first(s.a, s.b, s.c)
   side_misses(s.a, s.b, s.c, t)
   side_misses(s.b, s.c, s.a, t)
   side_misses(s.c, s.a, s.b, t)
@@ -16,14 +15,10 @@ spec fn is_to_one_side(t: Triangle, p: Point, q: Point, r: Point) -> Bool {
   min(a, min(b, c)) > 0 or max(a, max(b, c)) < 0
 }
 
-proof fn any_corner_first(p: Point, q: Point, r: Point) {
-  claim every x: Point { orientation(p, q, r, x) == orientation(q, r, p, x) }
-  claim every x: Point { orientation(p, q, r, x) == orientation(r, p, q, x) }
-}
-
 proof fn side_misses(p: Point, q: Point, r: Point, t: Triangle) {
   claim if is_to_one_side(t, p, q, r) { not pierces(p, q, t) }
 
+  // These are the weights of t.c, t.a and t.b.
   (u, v, w) =
     (orientation(p, q, t.a, t.b), orientation(p, q, t.b, t.c), orientation(p, q, t.c, t.a))
   prove u + v + w == orientation(t.a, t.b, t.c, q) - orientation(t.a, t.b, t.c, p)
@@ -31,11 +26,6 @@ proof fn side_misses(p: Point, q: Point, r: Point, t: Triangle) {
   prove every x: Point, y: Point {
     orientation(p, q, x, y) == triple(offset(p, q), offset(p, x), offset(p, y))
   }
-
-  prove v * orientation(p, q, r, t.a)
-      + w * orientation(p, q, r, t.b)
-      + u * orientation(p, q, r, t.c)
-    == 0
 }
 
 spec data Vector { x: Int, y: Int, z: Int }
@@ -49,6 +39,7 @@ spec fn triple(a: Vector, b: Vector, c: Vector) -> Int {
   a.x * (b.y * c.z - b.z * c.y) + a.y * (b.z * c.x - b.x * c.z) + a.z * (b.x * c.y - b.y * c.x)
 }
 
+// The corners' weighted heights add up to zero, since the line lies in the plane of q and r.
 proof fn weights_cancel(q: Vector, r: Vector, a: Vector, b: Vector, c: Vector) {
   claim triple(q, b, c) * triple(q, r, a)
       + triple(q, c, a) * triple(q, r, b)
