@@ -1,11 +1,6 @@
 # Notes
 
 ## Open questions about the spec
-- **Is shrinkage linear or by volume?** It's taken as the share of its volume that the metal loses
-  as it cools, so the volume to fill is divided by `1 - shrinkage`. That asks for a little more
-  metal than multiplying by `1 + shrinkage` would. It applies to the sprues too.
-- **What is melt loss a share of?** It's taken as a share of the charge, so the weight to pour is
-  divided by `1 - loss`. Adding the loss on top would leave the pour short.
 - **Must a core lie inside the model?** The spec just subtracts cores, and one that's given as a
   volume has no position. So each is subtracted whole. A core that sticks out of the model or
   overlaps another takes away too much, and the user has to give only the part that displaces wax.
@@ -27,6 +22,8 @@
 6. A file or an option that can't be read gives me an error, and never a charge.
 
 ## Other rules
+- Shrinkage is by volume, so the volume to fill, sprues included, is divided by `1 - shrinkage`.
+- Melt loss is a share of the charge, so the weight to pour is divided by `1 - loss`.
 - The normals in a file are ignored. The order of a triangle's corners says which way it faces.
 - A triangle with two corners at one point is left out before edges are checked, and the report
   counts those.
