@@ -140,14 +140,86 @@ test "the report warns of volume that may have been counted wrongly" with scenar
   })
 }
 
-// This casting needs 657 cm3, and the core is taken from that a second time.
-test "a core that fills a hollow which the wax already has gets a warning" with scenarios {
+// Runs a job on wax.stl, with core0.stl, core1.stl and so on.
+fn run_job(wax: [Triangle], cores: [List<Triangle>], extras: Str = "") -> CommandResult {
+  write_file("wax.stl", stl_text(wax))
+  var command = "wax.stl {bronze} {extras}"
+  for at, core in cores {
+    write_file("core{at}.stl", stl_text(core))
+    command += " --core core{at}.stl"
+  }
+
+  run_command(command)
+}
+
+// Whether a job was refused for misplaced volume. If it wasn't, it has to have been given a charge.
+fn is_refused(ran: CommandResult) -> Bool {
+  if ran.exit_code == 0 {
+    expect ran.stdout.contains("\nCharge: ") and ran.stderr == ""
+    return false
+  }
+
+  expect ran.exit_code == 1 and ran.stdout == "" and ran.stderr.contains("no wax to take")
+  true
+}
+
+const core_advice =
+  "put the core in its place, trim it to the wax, or give the part that displaces wax by "
+    + "--core-volume"
+
+fn hollow_cube() -> List<Triangle> { cube(0, 100) + inside_out(cube(15, 85)) }
+
+// This casting needs 657 cm3, and the core would be taken from that a second time.
+test "a core that fills a hollow which the wax already has is refused" with scenarios {
   with_tool(() => {
-    write_file("hollow.stl", stl_text(cube(0, 100) + inside_out(cube(15, 85))))
-    write_file("plug.stl", stl_text(cube(15, 85)))
-    expect run_command("hollow.stl --core plug.stl {bronze}").stdout.ends_with(
-      " kg\nWarning: plug.stl isn't all in the wax, or overlaps itself; the pour may be short.\n"
-    )
+    ran = run_job(hollow_cube(), [cube(15, 85)])
+    expect is_refused(ran) and ran.stderr.contains(core_advice)
+    expect ran.stderr.contains("core0.stl is outside the wax, or in its hollow")
+  })
+}
+
+test "a core that sticks out of the model's base is refused" with scenarios {
+  with_tool(() => {
+    wax = box(point(0, 0, 0), point(100, 100, 200))
+    ran = run_job(wax, [box(point(5, 5, -20), point(95, 95, 195))])
+    expect is_refused(ran) and ran.stderr.contains(core_advice)
+    expect ran.stderr.contains("core0.stl is outside the wax")
+  })
+}
+
+test "two cores that overlap are refused, and both are named" with scenarios {
+  with_tool(() => {
+    left = box(point(10, 10, 10), point(60, 90, 90))
+    right = box(point(40, 10, 10), point(90, 90, 90))
+    ran = run_job(cube(0, 100), [left, right])
+    expect is_refused(ran) and ran.stderr.contains(core_advice)
+    expect ran.stderr.contains("core0.stl overlaps core1.stl")
+  })
+}
+
+// Two sides of this box cross. That leaves lobes of 2000 and 500 cm3, and the upper is inside out.
+fn crossed_box() -> List<Triangle> {
+  upright = box(point(-100, -100, 0), point(100, 100, 150))
+  moved(upright, p => if p.z == 0 { p } else { Point { ..p, x: -p.x / 2 } })
+}
+
+test "a model with a lobe that's inside out is refused" with scenarios {
+  with_tool(() => {
+    ran = run_job(crossed_box(), [])
+    expect is_refused(ran) and not ran.stderr.contains("core")
+    expect ran.stderr.contains("wax.stl passes through itself")
+  })
+}
+
+// The casting is 649.8 cm3. The middle pin is 0.6 cm3 into the hollow, and each other is 0.4 cm3.
+test "small faults are added up, and the largest is given first" with scenarios {
+  with_tool(() => {
+    pins = List.filled_by(5, at => {
+      box(point(20 + 12 * at, 20, 5), point(30 + 12 * at, 30, if at == 2 { 21 } else { 19 }))
+    })
+
+    ran = run_job(hollow_cube(), pins)
+    expect is_refused(ran) and ran.stderr.lines()[1].contains("core2.stl")
   })
 }
 
