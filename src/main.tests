@@ -1,4 +1,5 @@
 // These tests run the real main on a simulated machine.
+import arrays
 import big { Integer }
 import server/scenarios { CommandResult, run_command, start_command, write_file }
 import ./geometry { Point, Triangle }
@@ -224,45 +225,77 @@ test "small faults are added up, and the largest is given first" with scenarios 
 }
 
 // Runs a job whose meshes are all posed in the same way.
-fn warns_of_short_pour(wax: [Triangle], cores: [List<Triangle>], seed: u64) -> Bool {
-  write_file("wax.stl", stl_text(scrambled(wax, seed)))
-  var command = "wax.stl {bronze}"
-  for at, core in cores {
-    write_file("core{at}.stl", stl_text(scrambled(core, seed)))
-    command += " --core core{at}.stl"
-  }
-
-  ran = run_command(command)
-  expect ran.exit_code == 0
-  ran.stdout.contains("the pour may be short")
+fn is_refused_in_pose(
+  wax: [Triangle],
+  cores: [List<Triangle>],
+  seed: u64,
+  extras: Str = "",
+) -> Bool {
+  is_refused(run_job(scrambled(wax, seed), cores.map(core => scrambled(core, seed)), extras))
 }
 
 type Start = Int where 0 <= it <= 9
 type Extent = Int where 1 <= it <= 3
 
-test "I'm warned just if a core takes away wax that isn't there, though it may be flush" (
-  spans: [(Start, Extent); 3],
-  seed: u64,
-) with scenarios {
-  [x, y, z] = spans
-  core = box(point(x.0, y.0, z.0 % 4), point(x.0 + x.1, y.0 + y.1, z.0 % 4 + z.1))
+// A box that starts somewhere in the ring's slab, and the lowest corner of each of its unit cubes.
+data Block { surface: List<Triangle>, cells: List<[Int; 3]> }
 
-  // The unit cubes of the core, each by its lowest corner.
-  var is_all_in_wax = true
+fn Block.new(spans: [(Start, Extent); 3]) -> Block {
+  [x, y, z] = spans
+  var cells = List<[Int; 3]>()
   for i in x.0..x.0 + x.1 {
     for j in y.0..y.0 + y.1 {
-      for k in z.0 % 4..z.0 % 4 + z.1 {
-        is_in_hole = 4 <= i < 8 and 4 <= j < 8
-        is_in_hollow = 1 <= i < 3 and 1 <= j < 3 and 1 <= k < 3
-        if k >= 4 or is_in_hole or is_in_hollow { is_all_in_wax = false }
-      }
+      for k in z.0 % 4..z.0 % 4 + z.1 { cells.push([i, j, k]) }
     }
   }
 
+  Block {
+    surface: box(point(x.0, y.0, z.0 % 4), point(x.0 + x.1, y.0 + y.1, z.0 % 4 + z.1)),
+    cells,
+  }
+}
+
+// This has 504 cubic units of wax.
+fn hollow_ring() -> List<Triangle> { ring() + inside_out(cube(1, 3)) }
+
+fn is_in_hollow_ring(cell: [Int; 3]) -> Bool {
+  [i, j, k] = cell
+  is_in_hole = 4 <= i < 8 and 4 <= j < 8
+  is_in_hollow = 1 <= i < 3 and 1 <= j < 3 and 1 <= k < 3
+  k < 4 and not is_in_hole and not is_in_hollow
+}
+
+test "a core is refused just if it takes away wax that isn't there, though it may be flush" (
+  spans: [(Start, Extent); 3],
+  seed: u64,
+) with scenarios {
+  core = Block(spans)
+  is_all_in_wax = core.cells.all(is_in_hollow_ring)
   scenarios.run(main, autostart: false, () => {
-    wax = ring() + inside_out(cube(1, 3))
-    expect warns_of_short_pour(wax, [core], seed) == not is_all_in_wax
-    expect warns_of_short_pour(wax, [inside_out(core)], seed) == not is_all_in_wax
+    expect is_refused_in_pose(hollow_ring(), [core.surface], seed) == not is_all_in_wax
+    expect is_refused_in_pose(hollow_ring(), [inside_out(core.surface)], seed) == not is_all_in_wax
+  })
+}
+
+type Crowd = List<[(Start, Extent); 3]> where 2 <= it.size <= 4
+
+// A second piece of wax and a --core-volume bring the casting to just either side of the limit.
+test "a job is refused just if over a thousandth is misplaced, with each subtraction counted once" (
+  crowd: Crowd,
+  seed: u64,
+) with scenarios {
+  // The cores all start near the ring's hollow, so that they often meet it and each other.
+  blocks =
+    crowd.map(spans => Block(arrays.map(spans, ((start, extent)) => (Start(start % 3), extent))))
+  subtracted = blocks.flat_map(block => block.cells)
+  misplaced = subtracted.size - Set.of(subtracted.filter(is_in_hollow_ring)).size
+  wax = hollow_ring() + cube(20, 70)
+  cores = blocks.map(block => block.surface)
+  scenarios.run(main, autostart: false, () => {
+    for casting in [1 + 950 * misplaced, 1 + 1050 * misplaced] {
+      given = "--core-volume {504 + 125_000 - subtracted.size - casting}"
+      expect is_refused_in_pose(wax, cores, seed, given) == (1000 * misplaced > casting)
+    }
   })
 }
 
@@ -280,23 +313,21 @@ fn coil(rise: Int) -> List<Triangle> {
   tube(sections)
 }
 
-test "I'm warned if a core takes the same wax away twice" (rise: Extent, seed: u64) with scenarios {
+test "a core that takes the same wax away twice is refused" (rise: Extent, seed: u64)
+    with scenarios {
   scenarios.run(main, autostart: false, () => {
-    expect warns_of_short_pour(cube(-9, 9), [coil(rise)], seed)
-    expect warns_of_short_pour(cube(-9, 9), [cube(0, 4), cube(rise, 5)], seed)
+    expect is_refused_in_pose(cube(-9, 9), [coil(rise)], seed)
+    expect is_refused_in_pose(cube(-9, 9), [cube(0, 4), cube(rise, 5)], seed)
   })
 }
 
 // The top of this box slopes down through its floor. That leaves wedges of 333 and 83 cm3, and the
 // second is inside out.
-test "a surface that passes through itself and turns inside out gets a warning" with scenarios {
+test "a surface that passes through itself and turns inside out is refused" with scenarios {
   with_tool(() => {
     twisted = moved(cube(0, 100), p => if p.x == 0 { p } else { Point { ..p, z: -p.z / 2 } })
-    write_file("twisted.stl", stl_text(twisted))
-    expect run_command("twisted.stl {bronze}").stdout.ends_with(
-      " kg\nWarning: twisted.stl passes through itself, and the part that's inside out was "
-        + "subtracted; the pour may be short.\n"
-    )
+    ran = run_job(twisted, [])
+    expect is_refused(ran) and ran.stderr.contains("wax.stl passes through itself")
   })
 }
 
@@ -317,7 +348,7 @@ fn wavy_bar(heights: [Int]) -> List<Triangle> {
   triangles
 }
 
-test "I'm warned just if part of a surface is inside out, even beside a sound piece" (
+test "a surface is refused just if part of it is inside out, even beside a sound piece" (
   tops: [(Extent, Bool); 4],
   seed: u64,
 ) with scenarios {
@@ -326,17 +357,27 @@ test "I'm warned just if part of a surface is inside out, even beside a sound pi
   twice_volume = heights.sum() + heights[1] + heights[2]
   bar = if twice_volume < 0 { inside_out(wavy_bar(heights)) } else { wavy_bar(heights) }
   scenarios.run(main, autostart: false, () => {
-    expect warns_of_short_pour(bar + cube(4, 6), [], seed) == is_twisted
-    if twice_volume != 0 { expect warns_of_short_pour(bar, [], seed) == is_twisted }
+    expect is_refused_in_pose(bar + cube(4, 6), [], seed) == is_twisted
+    if twice_volume != 0 { expect is_refused_in_pose(bar, [], seed) == is_twisted }
   })
 }
 
-test "I'm warned if a hollow passes through itself, and so is subtracted twice" (
+// The bar's fold has 1/4 of a cubic unit, and 1/4 of the core is below the cube.
+test "a fold in the model and a core's fault are added up" (seed: u64) with scenarios {
+  wax = wavy_bar([1, 1, -1]) + cube(3, 13)
+  core = moved(box(point(5, 5, 3), point(6, 6, 4)), p => Point { ..p, z: p.z - 250_000_000 })
+  scenarios.run(main, autostart: false, () => {
+    expect is_refused_in_pose(wax, [core], seed, "--core-volume 600")
+    expect not is_refused_in_pose(wax, [core], seed, "--core-volume 400")
+  })
+}
+
+test "a hollow that passes through itself, and so is subtracted twice, is refused" (
   rise: Extent,
   seed: u64,
 ) with scenarios {
   scenarios.run(main, autostart: false, () => {
-    expect warns_of_short_pour(cube(-9, 9) + inside_out(coil(rise)), [], seed)
+    expect is_refused_in_pose(cube(-9, 9) + inside_out(coil(rise)), [], seed)
   })
 }
 
