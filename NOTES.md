@@ -1,15 +1,8 @@
 # Notes
 
 ## Open questions about the spec
-- **Must a core lie inside the model?** The spec just subtracts cores, and one that's given as a
-  volume has no position. So each is subtracted whole. A core that sticks out of the model or
-  overlaps another takes away too much, and the user has to give only the part that displaces wax.
-  That gets only a warning, since a core's file needn't have it in its place. If it always will, such
-  a job could be refused.
-- **Should a surface that passes through itself be refused?** It's watertight as the spec defines
-  that, and sculpted meshes often have harmless folds, so it's measured. A part that's left inside
-  out is then subtracted, and the pour is short, with only a warning. Rule 5 covers only a piece
-  that's a separate surface.
+- **May two cores overlap where two pieces of the model do?** That wax is counted twice, so it's
+  taken to be there for two cores, and the job is accepted. The pour isn't short.
 
 ## Rules that must always hold
 1. The metal that's left after melt loss and shrinkage fills the casting and every sprue.
@@ -20,6 +13,12 @@
 5. A mesh's volume doesn't depend on where it sits, and a piece that's inside out never takes metal
    away from the rest.
 6. A file or an option that can't be read gives me an error, and never a charge.
+7. When more than a thousandth of the casting is found to be misplaced, I get an error and never a
+   charge. Volume is misplaced if it's subtracted where there's no wax left to take. It's added up
+   over the whole job, and no subtraction is counted twice.
+8. Once the meshes are measured, rules 4 and 7 are the only reasons to refuse a job.
+9. The casting is the model less all its cores, each one whole. What's found to be misplaced never
+   changes the charge of a job that's accepted.
 
 ## Other rules
 - Shrinkage is by volume, so the volume to fill, sprues included, is divided by `1 - shrinkage`.
@@ -35,11 +34,15 @@
 - A mesh may have several closed surfaces. Those that face the same way as the largest are added.
   One that faces the other way is subtracted as a hollow if it lies in solid material and touches no
   other surface. If not, the mesh is refused.
-- A warning doesn't change the charge or the exit code. There's one for a mesh of several pieces, a
-  core whose bounding box leaves the model's, and two cores whose bounding boxes meet.
-- There's also a warning for a core that's out of the wax or overlaps itself, and for a part of the
-  model that's inside out. Each has to come to more than about a thousandth of the casting's volume,
-  so a core that's only flush with the wax gets none.
+- A core's mesh must be in its place, in the model's coordinates. A `--core-volume` has no place,
+  and is taken on trust, though it makes the casting smaller, and so the thousandth too.
+- A surface that passes through itself is measured, unless rule 7 refuses it. A part of a core that's
+  inside out subtracts nothing, so it isn't misplaced, and it makes up for nothing that is.
+- Every other error in the options, the meshes or the cores comes before rule 7's.
+- That refusal gives the largest fault first, and then each other that's over a ten-thousandth of
+  the casting. Cores that overlap outside the wax are each reported as outside it.
+- A warning doesn't change the charge or the exit code. There's one for a mesh of several pieces,
+  and one for a core whose bounding box leaves the model's.
 - Every mesh is checked, even after one has been refused.
 - A coordinate may be up to a billion units from zero, and any other number up to 10^27.
 - An option's digits beyond the ninth place are rounded the way that asks for more metal.

@@ -96,11 +96,11 @@ pub fn work_out(job: Job) -> Steps {
   // However small the piece is, nobody is told to melt nothing.
   claim if succeeds { result.charge_thousandths.value() > 0 }
 
-  cores = total(job.cores)
+  cores = volume.total(job.cores)
   if cores.compare(job.model) >= 0 { fail CoresTooLarge { cores } }
 
   casting = job.model.sub(cores)
-  to_fill = casting.add(total(job.sprues.map(sprue_volume)))
+  to_fill = casting.add(volume.total(job.sprues.map(sprue_volume)))
   before_cooling = Fraction.whole(to_fill).before_losing(job.shrinkage)
   to_pour = weigh(
     in_cubic(before_cooling, job.length_unit, job.density.per_cubic),
@@ -120,15 +120,6 @@ pub fn work_out(job: Job) -> Steps {
     to_pour,
     charge_thousandths: charge.thousandths(:ceiling),
   }
-}
-
-fn total(volumes: [Volume]) -> Volume {
-  claim result.value() == volumes.sum(each => each.value())
-
-  var sum = Integer.from_int(0)
-  for each in volumes { sum = sum.add(each) }
-
-  sum
 }
 
 pub fn sprue_volume(sprue: Sprue) -> Volume {

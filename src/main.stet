@@ -3,9 +3,10 @@ import cli
 import io
 import printf
 import ./charge { Job, Steps, core_specks, fills_everything }
-import ./mesh
+import ./mesh { MeshFile }
+import ./probe { misplaced_specks }
 import ./quantities { Allowance, CoreVolume, Density, LengthUnit, Sprue, WeightUnit }
-import ./report { Core, MeshFile, specks_of }
+import ./report { Core, specks_of }
 import ./stl
 
 // Works out how much bronze to melt for a wax model, from its mesh in text STL.
@@ -70,6 +71,16 @@ claim before print_report(_, _, job, steps) {
     and not fills_everything(job, steps.charge_thousandths.value() - 1)
 }
 
+// Nor is one printed until all the meshes have been searched for misplaced volume, and no more than
+// a thousandth of the casting was found.
+claim before print_report(_, _, job, _) {
+  any read_meshes(_) returned meshes {
+    any probe.find_faults(searched) returned faults {
+      searched == meshes and 1000 * misplaced_specks(faults) <= job.model.value() - core_specks(job)
+    }
+  }
+}
+
 // Nothing else goes to standard output, apart from the help.
 claim never uses Stdout except [print_report, cli.read, cli.report]
 
@@ -125,11 +136,15 @@ fn read_meshes(files: [cli.File]) -> List<MeshFile> {
 }
 
 fn run(options: Options) {
-  // Once the meshes are read, only cores that are too large can keep the report from being printed.
+  // Once the meshes are read, only two things can keep the report from being printed: cores that
+  // are too large, and finding that more than a thousandth of the casting is misplaced.
   claim read_meshes called
   claim after read_meshes(_) returned meshes {
     if meshes.first() is some(wax) and cores_asked_for(options, meshes) < wax.solid.volume.value() {
-      print_report called
+      casting = wax.solid.volume.value() - cores_asked_for(options, meshes)
+      print_report called or any probe.find_faults(searched) returned faults {
+        searched == meshes and 1000 * misplaced_specks(faults) > casting
+      }
     }
   }
 
@@ -157,6 +172,15 @@ fn run(options: Options) {
   prove is_as_asked(job, options, meshes)
   steps = charge.work_out(job) catch e {
     fail failure(exit_refused, report.cores_too_large(e.cores, job))
+  }
+
+  // Surfaces that are meant to be flush cross by a little, as their corners are rounded.
+  faults = probe.find_faults(meshes)
+  if probe.total(faults).mul_int(1000).compare(steps.casting) > 0 {
+    fail failure(
+      exit_refused,
+      report.too_much_misplaced(faults, meshes, steps.casting, options.units),
+    )
   }
 
   print_report(model, cores, job, steps)

@@ -119,7 +119,6 @@ test "the report counts the triangles that were left out" with scenarios {
 test "the report warns of volume that may have been counted wrongly" with scenarios {
   with_tool(() => {
     write_file("high.stl", stl_text(cube(95, 105)))
-    write_file("low.stl", stl_text(cube(5, 15)))
     write_file("pair.stl", stl_text(cube(1, 5) + cube(3, 8)))
     short = "the pour may be short"
     (files, warning) = each(
@@ -132,10 +131,6 @@ test "the report warns of volume that may have been counted wrongly" with scenar
         "high.stl reaches outside the model; if the core really sticks out, {short}",
       ),
       ("model.stl --core pair.stl", "pair.stl has several pieces; if they overlap, {short}"),
-      (
-        "model.stl --core core.stl --core low.stl",
-        "low.stl is close to core.stl; if they overlap, {short}",
-      ),
     )
     expect run_command("{files} {bronze}").stdout.ends_with(" kg\nWarning: {warning}.\n")
   })
@@ -221,6 +216,77 @@ test "small faults are added up, and the largest is given first" with scenarios 
 
     ran = run_job(hollow_cube(), pins)
     expect is_refused(ran) and ran.stderr.lines()[1].contains("core2.stl")
+  })
+}
+
+fn with_figures_rounded(line: Str) -> Text {
+  line.split(' ').map(word => word.to_float()?.to_fixed(0) else "{word}").join(" ")
+}
+
+test "a refusal gives each fault with its size, and doesn't name a core that's only flush"
+    with scenarios {
+  with_tool(() => {
+    cores = [cube(0, 10), cube(10, 40) + cube(20, 50), cube(80, 110)]
+    ran = run_job(cube(0, 100), cores)
+    expect is_refused(ran)
+    expect ran.stderr.lines().map(line => with_figures_rounded(line)) == [
+      "waxcharge: about 27 cm3 is subtracted where there's no wax to take, which is more than a "
+        + "thousandth of the casting (918.000 cm3):",
+      "  19 cm3 where core2.stl is outside the wax, or in its hollow",
+      "  8 cm3 where core1.stl overlaps itself",
+      "For each core named, {core_advice}.",
+    ]
+  })
+}
+
+test "cores that are flush with the wax and touch each other are accepted" with scenarios {
+  with_tool(() => {
+    write_file("wax.stl", stl_text(cube(0, 100)))
+    write_file("left.stl", stl_text(box(point(10, 10, 0), point(50, 90, 90))))
+    write_file("right.stl", stl_text(box(point(50, 10, 0), point(90, 90, 90))))
+    expect run_command("wax.stl {bronze} --core left.stl --core right.stl") == CommandResult {
+      stdout: """
+        The model measures 100 x 100 x 100 mm.
+
+        Wax model       wax.stl, 12 triangles    1000.000  cm3
+        - Core          left.stl, 12 triangles    288.000  cm3
+        - Core          right.stl, 12 triangles   288.000  cm3
+        = Casting                                 424.000  cm3
+        = To fill                                 424.000  cm3
+        With shrinkage  / (100% - 4.5%)           443.979  cm3
+        Weight to pour  x 8.8 g/cm3                 3.908  kg
+        With melt loss  / (100% - 5%)               4.113  kg
+
+        Charge: 4.113 kg
+
+        """,
+    }
+  })
+}
+
+test "a core that's out by a rounding is accepted, and is subtracted whole" with scenarios {
+  with_tool(() => {
+    core = box(Point { ..point(10, 10, 0), z: -1_000_000 }, point(90, 90, 90))
+    ran = run_job(cube(0, 100), [core])
+    expect not is_refused(ran) and ran.stdout.contains("576.006  cm3")
+    expect ran.stdout.ends_with(
+      "Charge: 4.113 kg\nWarning: core0.stl reaches outside the model; if the core really sticks "
+        + "out, the pour may be short.\n"
+    )
+  })
+}
+
+test "cores that overlap within the thousandth get no warning" with scenarios {
+  with_tool(() => {
+    ran = run_job(cube(0, 100), [cube(10, 90), cube(5, 15)])
+    expect not is_refused(ran) and ran.stdout.ends_with("Charge: 4.724 kg\n")
+  })
+}
+
+test "a core that uses up the model is refused for that, though it sticks out too" with scenarios {
+  with_tool(() => {
+    expect run_job(cube(0, 100), [cube(-5, 105)])
+      == refused(1, "the cores (1331.000 cm3) would use up the whole model (1000.000 cm3)")
   })
 }
 
@@ -317,7 +383,11 @@ test "a core that takes the same wax away twice is refused" (rise: Extent, seed:
     with scenarios {
   scenarios.run(main, autostart: false, () => {
     expect is_refused_in_pose(cube(-9, 9), [coil(rise)], seed)
-    expect is_refused_in_pose(cube(-9, 9), [cube(0, 4), cube(rise, 5)], seed)
+
+    // At a rise of 3, these share one cubic unit, which is within the larger casting's thousandth.
+    pair = [cube(0, 4), cube(rise, 5)]
+    expect is_refused_in_pose(cube(-9, 9), pair, seed) == (rise < 3)
+    expect is_refused_in_pose(cube(0, 9), pair, seed)
   })
 }
 

@@ -17,6 +17,8 @@ pub data Solid {
   surface: List<Triangle>,  // without the collapsed triangles
 }
 
+pub data MeshFile { name: Text, solid: Solid }
+
 pub type Refusal = leaky(List<Leak>) | inside_out(line: Int) | no_volume
 
 // A triangle that has two corners at one point has no area, so it neither leaks nor seals a leak.

@@ -1,26 +1,118 @@
 // Estimates how much volume is taken away where there's no wax to take, by following a grid of
-// upright rays through the meshes. It's in floats, since it only decides a warning.
+// upright rays through the meshes. It's in floats, since it's no part of the charge.
 //
 // An exact test of whether surfaces cross wouldn't do. A core often lies flush with the wax, and
 // then crosses it by a rounding error, while one that just fills a hollow crosses nothing.
+import big { Integer }
 import ./bounds { Bounds }
 import ./geometry { Point, Triangle }
-import ./mesh { Solid }
-import ./volume { specks_per_cube }
+import ./mesh { MeshFile, Solid }
+import ./volume { Volume, specks_per_cube }
 
-// The specks that a model's own surface takes away, where it's passed through itself.
-pub fn inside_out_specks(wax: Solid) -> F64 {
-  var grid = Grid.over(wax.bounds)
-  grid.add(wax, :wax)
-  grid.specks((in_wax, _) => max(-in_wax, 0))
+// A core is known by its position among the job's meshes.
+pub type Cause =
+  | inside_out
+  | out_of_wax(core: Size)
+  | overlaps_itself(core: Size)
+  | overlap(first: Size, second: Size)
+
+pub data Fault { cause: Cause, volume: Volume }
+
+pub spec fn misplaced_specks(faults: [Fault]) -> Int { faults.sum(fault => fault.volume.value()) }
+
+pub fn total(faults: [Fault]) -> Volume {
+  claim result.value() == misplaced_specks(faults)
+
+  volume.total(faults.map(fault => fault.volume))
 }
 
-// The specks of a core that are outside the wax, or are inside the core more than once.
-pub fn misplaced_specks(core: Solid, wax: Solid) -> F64 {
-  var grid = Grid.over(core.bounds)
-  grid.add(wax, :wax)
-  grid.add(core, :core)
-  grid.specks((in_wax, in_core) => max(in_core - max(in_wax, 0), 0))
+// The model's position among the meshes. The cores follow it.
+const model = 0
+
+// Finds what's misplaced, however little. No subtraction is part of two faults, since each core is
+// judged against the wax that those before it have left.
+pub fn find_faults(meshes: [MeshFile]) -> List<Fault> {
+  require not meshes.is_empty()
+
+  var found = Map<Cause, F64>()
+  scan(meshes, model, [], (inside, specks) => {
+    if inside[model] < 0 {
+      found.get_or_insert(:inside_out, 0.0) += F64(-inside[model]) * specks
+    }
+  })
+
+  // The widest go first, so that an overlap is measured on the finer of its two cores' grids.
+  cores = List
+    .filled_by(meshes.size - 1, at => Size(at + 1))
+    .sorted_by(core => -footprint(meshes[core].solid.bounds))
+  for at, core in cores {
+    earlier =
+      cores[..at].filter(other => meshes[other].solid.bounds.meets(meshes[core].solid.bounds))
+    scan(meshes, core, [model] + earlier, (inside, specks) => {
+      // A part of a core that's inside out subtracts nothing, and makes up for nothing.
+      if inside[core] <= 0 { return }
+      times =
+        times_misplaced(inside[model], earlier.sum(other => max(inside[other], 0)), inside[core])
+      if times > 0 {
+        found.get_or_insert(blame(core, earlier, inside), 0.0) += F64(times) * specks
+      }
+    })
+  }
+
+  found.map((cause, specks) => Fault {
+    cause,
+    volume: Integer.from_float(specks) else panic("a mesh's volume fits in a float"),
+  })
+}
+
+// Of all the subtractions at a point, those that find no wax.
+spec fn shortfall(in_wax: Int, in_cores: Int) -> Int { max(in_cores - in_wax, 0) }
+
+// How many of one core's subtractions at a point find no wax left.
+fn times_misplaced(in_wax: Int, in_earlier_cores: Int, in_core: Int) -> Int {
+  require in_core >= 0
+
+  // It adds just what the model and the earlier cores haven't already been blamed for.
+  claim result
+    == shortfall(in_wax, in_earlier_cores + in_core) - shortfall(in_wax, in_earlier_cores)
+
+  wax_left = max(in_wax - in_earlier_cores, 0)
+  max(in_core - wax_left, 0)
+}
+
+// Why a core finds no wax left at a point.
+fn blame(core: Size, earlier: [Size], inside: [Int]) -> Cause {
+  if inside[model] <= 0 { return :out_of_wax(core) }
+  other = earlier.first_where(each => inside[each] > 0) else return :overlaps_itself(core)
+  :overlap(min(core, other), max(core, other))
+}
+
+// Visits the space in one mesh's box, a stretch of a ray at a time. `visit` gets how many times
+// each mesh surrounds the stretch, counting only `subject` and `others`, and the specks it stands
+// for.
+fn scan(meshes: [MeshFile], subject: Size, others: [Size], visit: fn([Int], F64)) {
+  var grid = Grid.over(meshes[subject].solid.bounds)
+  for owner in [subject] + others { grid.add(meshes[owner].solid, owner) }
+
+  specks_per_length = footprint(grid.bounds) / rays_per_side.powi(2) * F64(specks_per_cube)
+
+  // The meshes are closed, so each ray leaves these at 0 for the next.
+  var inside = List.filled(meshes.size, 0)
+  for edit ray in grid.rays {
+    ray.sort_by(crossing => crossing.height)
+    for at, crossing in ray {
+      if at > 0 {
+        visit(inside, (crossing.height - ray[at - 1].height) * specks_per_length)
+      }
+
+      inside[crossing.owner] += crossing.step
+    }
+  }
+}
+
+fn footprint(bounds: Bounds) -> F64 {
+  [width, depth, _] = bounds.sides()
+  F64(width) * F64(depth)
 }
 
 const rays_across = 256
@@ -28,10 +120,8 @@ const rays_across = 256
 // The rows and columns are askew by this slope, or a thin wall along an axis could lie between two.
 const skew = 0.061803398875
 
-type Role = wax | core
-
-// Where a rising ray passes through a surface. `step` is 1 on the way in, and -1 on the way out.
-type Crossing { height: F64, role: Role, step: Int }
+// Where a rising ray passes through the mesh `owner`. `step` is 1 going in, and -1 going out.
+type Crossing { height: F64, owner: Size, step: Int }
 
 type Grid { bounds: Bounds, rays: List<List<Crossing>> }
 
@@ -55,14 +145,14 @@ fn Grid.spot(self, point: Point) -> Spot {
   }
 }
 
-fn Grid.add(edit self, solid: Solid, role: Role) {
+fn Grid.add(edit self, solid: Solid, owner: Size) {
   outward = if solid.is_inside_out { -1 } else { 1 }
-  for triangle in solid.surface { @add_triangle(triangle, role, outward) }
+  for triangle in solid.surface { @add_triangle(triangle, owner, outward) }
 }
 
 // A row that meets a triangle crosses one side that runs to later rows, and one that runs back.
 // Both triangles of an edge work out the same crossing, so no ray slips between them or meets both.
-fn Grid.add_triangle(edit self, triangle: Triangle, role: Role, outward: Int) {
+fn Grid.add_triangle(edit self, triangle: Triangle, owner: Size, outward: Int) {
   (a, b, c) = (@spot(triangle.a), @spot(triangle.b), @spot(triangle.c))
   for row in next_ray(min(a.row, min(b.row, c.row)))..next_ray(max(a.row, max(b.row, c.row))) {
     onward = (cut(a, b, row) else cut(b, c, row) else cut(c, a, row)) else panic("no side runs on")
@@ -74,7 +164,7 @@ fn Grid.add_triangle(edit self, triangle: Triangle, role: Role, outward: Int) {
     for column in next_ray(left.column)..next_ray(right.column) {
       share = (F64(column) - left.column) / (right.column - left.column)
       height = between(left.height, right.height, share)
-      @rays[row * rays_across + column].push(Crossing { height, role, step: step * outward })
+      @rays[row * rays_across + column].push(Crossing { height, owner, step: step * outward })
     }
   }
 }
@@ -94,24 +184,3 @@ fn cut(from: Spot, to: Spot, row: Int) -> Spot? {
 }
 
 fn between(from: F64, to: F64, share: F64) -> F64 { from + (to - from) * share }
-
-// Adds up the space along the rays. `times` says how often to count a point, given how many times
-// the wax and the core each surround it.
-fn Grid.specks(edit self, times: fn(Int, Int) -> Int) -> F64 {
-  var length = 0.0
-  for edit ray in @rays {
-    ray.sort_by(crossing => crossing.height)
-    var in_wax = 0, in_core = 0, reached = 0.0
-    for crossing in ray {
-      length += F64(times(in_wax, in_core)) * (crossing.height - reached)
-      reached = crossing.height
-      match crossing.role {
-        :wax => in_wax += crossing.step
-        :core => in_core += crossing.step
-      }
-    }
-  }
-
-  [width, depth, _] = @bounds.sides()
-  length * (F64(width) / rays_per_side) * (F64(depth) / rays_per_side) * F64(specks_per_cube)
-}

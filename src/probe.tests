@@ -1,7 +1,16 @@
 import ./shapes { box, cube, inside_out, moved, point, scrambled }
 
+fn faults_of(wax: [Triangle], cores: [List<Triangle>]) -> List<Fault> {
+  find_faults(([copy wax] + cores).map(surface => MeshFile {
+    name: "",
+    solid: mesh.measure(surface),
+  }))
+}
+
+fn units(specks: Volume) -> F64 { (specks.to_float() else panic("too large")) / 6e27 }
+
 fn misplaced_units(core: [Triangle], wax: [Triangle]) -> F64 {
-  misplaced_specks(mesh.measure(core), mesh.measure(wax)) / 6e27
+  units(total(faults_of(wax, [core])))
 }
 
 test "the part of a core that's out of the wax is found to within 2%, in any pose" (seed: u64) {
@@ -20,4 +29,18 @@ test "a sliver that's thinner than the space between two rays is found" {
 test "the smallest core can be probed in the largest wax" {
   speck = moved(cube(0, 1), p => Point { x: p.x.sign(), y: p.y.sign(), z: p.z.sign() })
   expect misplaced_units(speck, cube(-1_000_000_000, 1_000_000_000)) == 0.0
+}
+
+test "a pin that's thinner than the space between a large core's rays is found in it" {
+  (large, pin) = (cube(1, 9999), cube(5000, 5001))
+  cores = each([large, pin], [pin, large])
+  faults = faults_of(cube(0, 10_000), cores)
+  expect faults.map(fault => fault.cause) == [:overlap(1, 2)]
+  expect (units(total(faults)) - 1.0).abs() < 0.02
+}
+
+test "where two pieces of wax overlap, there's wax for two cores, but not for three" {
+  (wax, core) = (cube(0, 10) + cube(2, 12), cube(4, 5))
+  expect faults_of(wax, [core, core]).is_empty()
+  expect (units(total(faults_of(wax, [core, core, core]))) - 1.0).abs() < 0.02
 }

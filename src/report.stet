@@ -3,12 +3,11 @@ import big { Integer }
 import unicode
 import ./billionths
 import ./charge { Fraction, Job, Steps }
-import ./mesh { Solid }
-import ./probe
+import ./mesh { MeshFile }
+import ./probe { Cause, Fault }
 import ./quantities { CoreVolume, LengthUnit, WeightUnit }
 import ./volume { Volume }
 
-pub data MeshFile { name: Text, solid: Solid }
 pub type Core = meshed(MeshFile) | given(CoreVolume)
 
 pub spec fn specks_of(core: Core) -> Int {
@@ -75,50 +74,30 @@ pub fn text(model: MeshFile, cores: [Core], job: Job, steps: Steps) -> Text {
   var report = "The model measures {sides} {unit}.\n\n"
   report += unicode.format_table(rows, [:left, :left, :right, :left])
   report += "\nCharge: {to_melt} {weight_unit}\n"
-  for warning in warnings(model, cores, steps.casting) { report += "Warning: {warning}.\n" }
+  for warning in warnings(model, cores) { report += "Warning: {warning}.\n" }
   report
 }
 
-// These aren't errors, since a core's file needn't have it in its place in the model, and pieces
-// needn't overlap.
-fn warnings(model: MeshFile, cores: [Core], casting: Volume) -> List<Text> {
+// These aren't errors, since a flush core can reach out by a rounding, and pieces needn't overlap.
+fn warnings(model: MeshFile, cores: [Core]) -> List<Text> {
   var found = List<Text>()
   if model.solid.shells.pieces > 1 {
     found.push("{model.name} has several pieces; if they overlap, the charge is more than you need")
   }
 
   short = "the pour may be short"
-  if matters(probe.inside_out_specks(model.solid), casting) {
-    found.push(
-      "{model.name} passes through itself, and the part that's inside out was subtracted; {short}"
-    )
-  }
-
-  files = cores.filter_map(core => if core is :meshed(file) { file } else { none })
-  for at, core in files {
+  for each in cores {
+    :meshed(core) = each else continue
     if not model.solid.bounds.holds(core.solid.bounds) {
       found.push("{core.name} reaches outside the model; if the core really sticks out, {short}")
-    } else if matters(probe.misplaced_specks(core.solid, model.solid), casting) {
-      found.push("{core.name} isn't all in the wax, or overlaps itself; {short}")
     }
 
     if core.solid.shells.pieces > 1 {
       found.push("{core.name} has several pieces; if they overlap, {short}")
     }
-
-    if files[..at].first_where(other => other.solid.bounds.meets(core.solid.bounds))
-        is some(other) {
-      found.push("{core.name} is close to {other.name}; if they overlap, {short}")
-    }
   }
 
   found
-}
-
-// Surfaces that are meant to be flush cross by a little, as their corners are rounded, so a warning
-// takes more than a thousandth of the casting.
-fn matters(specks: F64, casting: Volume) -> Bool {
-  1000.0 * specks > (casting.to_float() else panic("a mesh's volume fits in a float"))
 }
 
 fn describe(file: MeshFile) -> Text {
@@ -136,6 +115,42 @@ fn describe(file: MeshFile) -> Text {
 pub fn cores_too_large(cores: Volume, job: Job) -> Text {
   taken = volume_text(cores, job.length_unit)
   "the cores ({taken}) would use up the whole model ({volume_text(job.model, job.length_unit)})"
+}
+
+// Gives the largest fault, and then each other that's over a tenth of the limit. That leaves out
+// the rounding of cores that are only flush.
+pub fn too_much_misplaced(
+  faults: [Fault],
+  meshes: [MeshFile],
+  casting: Volume,
+  unit: LengthUnit,
+) -> Text {
+  var message =
+    "about {volume_text(probe.total(faults), unit)} is subtracted where there's no wax to take, "
+      + "which is more than a thousandth of the casting ({volume_text(casting, unit)}):"
+  var ranked = copy faults, names_a_core = false
+  ranked.sort_with((a, b) => a.volume.compare(b.volume) > 0)
+  for at, fault in ranked {
+    if at > 0 and fault.volume.mul_int(10_000).compare(casting) <= 0 { break }
+    message += "\n  {volume_text(fault.volume, unit)} where {explain(fault.cause, meshes)}"
+    if fault.cause is not :inside_out { names_a_core = true }
+  }
+
+  if names_a_core {
+    message += "\nFor each core named, put the core in its place, trim it to the wax, or give the "
+      + "part that displaces wax by --core-volume."
+  }
+
+  message
+}
+
+fn explain(cause: Cause, meshes: [MeshFile]) -> Text {
+  match cause {
+    :inside_out => "{meshes[0].name} passes through itself and is inside out; mend its mesh"
+    :out_of_wax(core) => "{meshes[core].name} is outside the wax, or in its hollow"
+    :overlaps_itself(core) => "{meshes[core].name} overlaps itself"
+    :overlap(first, second) => "{meshes[first].name} overlaps {meshes[second].name}"
+  }
 }
 
 // A casting is too many cubic millimetres to read easily, and too few cubic metres.

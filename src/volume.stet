@@ -40,6 +40,15 @@ fn tetrahedron(triangle: Triangle) -> Integer {
   x.add(y).add(z)
 }
 
+pub fn total(volumes: [Volume]) -> Volume {
+  claim result.value() == volumes.sum(each => each.value())
+
+  var sum = Integer.from_int(0)
+  for each in volumes { sum = sum.add(each) }
+
+  sum
+}
+
 // Converts billionths of a cubic unit to specks.
 pub fn from_billionths(count: i128) -> Volume {
   require count >= 0
