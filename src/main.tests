@@ -276,6 +276,26 @@ test "a core that's out by a rounding is accepted, and is subtracted whole" with
   })
 }
 
+// A core for a metre cube, which leaves five thin walls and pokes through the sixth. Both sizes are
+// in micrometres. Each of `wall` leaves about 5 cm3 of casting, and each of `reach` misplaces 1
+// cm3.
+fn poking_core(wall: Int, reach: Int) -> List<Triangle> {
+  (near, far) = (wall * 1_000_000, (1_000_000 - wall) * 1_000_000)
+  box(Point { x: -reach * 1_000_000, y: near, z: near }, Point { x: far, y: far, z: far })
+}
+
+test "an upright sliver that's over a thin casting's thousandth is refused" with scenarios {
+  with_tool(() => {
+    expect is_refused(run_job(cube(0, 1000), [poking_core(500, 4)]))
+  })
+}
+
+test "an upright sliver that's within a thin casting's thousandth is accepted" with scenarios {
+  with_tool(() => {
+    expect not is_refused(run_job(cube(0, 1000), [poking_core(2000, 5)]))
+  })
+}
+
 test "cores that overlap within the thousandth get no warning" with scenarios {
   with_tool(() => {
     ran = run_job(cube(0, 100), [cube(10, 90), cube(5, 15)])
