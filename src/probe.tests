@@ -26,6 +26,35 @@ test "a sliver that's thinner than the space between two rays is found" {
   expect 0.9e6 < found < 1.1e6
 }
 
+type Side = Int where 1 <= it <= 1000
+type Slope = Int where -3 <= it <= 3
+
+// The core is the wax itself, moved by some millionths of one side. Both are then slanted as
+// they're seen from above, which keeps their sides upright.
+test "a sliver on any face of a block is found to within 3%, however thin it is" (
+  sides: [Side; 3],
+  millionths: Side,
+  slope: Slope,
+) {
+  block = box(point(0, 0, 0), point(sides[0], sides[1], sides[2]))
+  axis = each(0..3)
+  var shift = [0, 0, 0]
+  shift[axis] = 1000 * millionths * sides[axis] * each(-1, 1)
+  core = moved(block, p => Point { x: p.x + shift[0], y: p.y + shift[1], z: p.z + shift[2] })
+  slanted = [core, block].map(shape => moved(shape, p => Point {
+    ..p,
+    x: p.x + slope * p.y * sides[0] / sides[1],
+  }))
+
+  outside = F64(millionths * sides[0] * sides[1] * sides[2]) / 1e6
+  expect (misplaced_units(slanted[0], slanted[1]) - outside).abs() < 0.03 * outside
+}
+
+test "a block that's all outside the wax is measured to within 0.1%" (sides: [Side; 3]) {
+  found = misplaced_units(box(point(0, 0, 0), point(sides[0], sides[1], sides[2])), cube(-2, -1))
+  expect (found / F64(sides[0] * sides[1] * sides[2]) - 1.0).abs() < 0.001
+}
+
 test "the smallest core can be probed in the largest wax" {
   speck = moved(cube(0, 1), p => Point { x: p.x.sign(), y: p.y.sign(), z: p.z.sign() })
   expect misplaced_units(speck, cube(-1_000_000_000, 1_000_000_000)) == 0.0
