@@ -1,5 +1,5 @@
 // Estimates how much volume is taken away where there's no wax to take, by following a grid of
-// upright rays through the meshes. It's in floats, since it's no part of the charge.
+// rays through the meshes. It's in floats, since it's no part of the charge.
 //
 // An exact test of whether surfaces cross wouldn't do. A core often lies flush with the wax, and
 // then crosses it by a rounding error, while one that just fills a hollow crosses nothing.
@@ -87,14 +87,13 @@ fn blame(core: Size, earlier: [Size], inside: [Int]) -> Cause {
   :overlap(min(core, other), max(core, other))
 }
 
-// Visits the space in one mesh's box, a stretch of a ray at a time. `visit` gets how many times
-// each mesh surrounds the stretch, counting only `subject` and `others`, and the specks it stands
-// for.
+// Visits the space around one mesh, a stretch of a ray at a time. `visit` is told how many times
+// `subject` and each of `others` surround the stretch, and how many specks it stands for.
 fn scan(meshes: [MeshFile], subject: Size, others: [Size], visit: fn([Int], F64)) {
   var grid = Grid.over(meshes[subject].solid.bounds)
   for owner in [subject] + others { grid.add(meshes[owner].solid, owner) }
 
-  specks_per_length = footprint(grid.bounds) / rays_per_side.powi(2) * F64(specks_per_cube)
+  specks_per_length = footprint(grid.bounds) / rays_per_footprint * F64(specks_per_cube)
 
   // The meshes are closed, so each ray leaves these at 0 for the next.
   var inside = List.filled(meshes.size, 0)
@@ -120,6 +119,11 @@ const rays_across = 256
 // The rows and columns are askew by this slope, or a thin wall along an axis could lie between two.
 const skew = 0.061803398875
 
+// The rays lean by these shares of the box's width and depth as they rise through it. Upright ones
+// would run along a sliver on an upright face, and each would miss it or count its whole height.
+const lean_x = 0.1
+const lean_y = 0.141421356237
+
 // Where a rising ray passes through the mesh `owner`. `step` is 1 going in, and -1 going out.
 type Crossing { height: F64, owner: Size, step: Int }
 
@@ -134,10 +138,14 @@ fn Grid.over(bounds: Bounds) -> Grid {
 
 const rays_per_side = F64(rays_across) / (1.0 + skew)
 
+const rays_per_footprint =
+  rays_per_side * rays_per_side * (1.0 + skew * skew) / ((1.0 + lean_x) * (1.0 + lean_y))
+
 fn Grid.spot(self, point: Point) -> Spot {
-  [width, depth, _] = @bounds.sides()
-  x = F64(point.x - @bounds.low.x) / F64(width)
-  y = F64(point.y - @bounds.low.y) / F64(depth)
+  [width, depth, height] = @bounds.sides()
+  z = F64(point.z - @bounds.low.z) / F64(height)
+  x = (F64(point.x - @bounds.low.x) / F64(width) + lean_x * z) / (1.0 + lean_x)
+  y = (F64(point.y - @bounds.low.y) / F64(depth) + lean_y * z) / (1.0 + lean_y)
   Spot {
     column: (x + skew * y) * rays_per_side - 0.5,
     row: (y + skew * (1.0 - x)) * rays_per_side - 0.5,
