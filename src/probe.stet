@@ -87,25 +87,29 @@ fn blame(core: Size, earlier: [Size], inside: [Int]) -> Cause {
   :overlap(min(core, other), max(core, other))
 }
 
-// Visits the space around one mesh, a stretch of a ray at a time. `visit` is told how many times
-// `subject` and each of `others` surround the stretch, and how many specks it stands for.
+// Visits each stretch of each ray, from where it first meets `subject` to where it last does.
+// `visit` is told how many times `subject` and each of `others` surround it, and the specks it
+// stands for.
 fn scan(meshes: [MeshFile], subject: Size, others: [Size], visit: fn([Int], F64)) {
-  var grid = Grid.over(meshes[subject].solid.bounds)
-  for owner in [subject] + others { grid.add(meshes[owner].solid, owner) }
+  var grid = Grid.over(meshes[subject].solid.bounds, subject)
+  grid.add(meshes[subject].solid, subject)
+  for other in others { grid.add(meshes[other].solid, other) }
 
   specks_per_length = footprint(grid.bounds) / rays_per_footprint * F64(specks_per_cube)
-
-  // The meshes are closed, so each ray leaves these at 0 for the next.
   var inside = List.filled(meshes.size, 0)
   for edit ray in grid.rays {
-    ray.sort_by(crossing => crossing.height)
-    for at, crossing in ray {
-      if at > 0 {
-        visit(inside, (crossing.height - ray[at - 1].height) * specks_per_length)
+    ray.crossings.sort_by(crossing => crossing.height)
+    var reached = ray.start
+    for crossing in ray.crossings {
+      if crossing.height > reached {
+        visit(inside, (crossing.height - reached) * specks_per_length)
+        reached = crossing.height
       }
 
       inside[crossing.owner] += crossing.step
     }
+
+    for crossing in ray.crossings { inside[crossing.owner] = 0 }
   }
 }
 
@@ -127,13 +131,38 @@ const lean_y = 0.141421356237
 // Where a rising ray passes through the mesh `owner`. `step` is 1 going in, and -1 going out.
 type Crossing { height: F64, owner: Size, step: Int }
 
-type Grid { bounds: Bounds, rays: List<List<Crossing>> }
+// `start` and `end` are the heights at which the ray first and last meets the grid's subject.
+type Ray { crossings: List<Crossing> = [], start: F64 = F64.infinity(), end: F64 = -F64.infinity() }
+
+fn Ray.cross_subject(edit self, crossing: Crossing) {
+  @start = min(@start, crossing.height)
+  @end = max(@end, crossing.height)
+  @crossings.push(crossing)
+}
+
+// What's beyond the subject doesn't matter, and nor does going in and out of a mesh before it.
+// Keeping those would have each core in a stack sort the crossings of all the rest.
+fn Ray.cross_other(edit self, crossing: Crossing) {
+  if crossing.height > @end { return }
+  if @crossings.last() is some(last)
+      and last.owner == crossing.owner
+      and last.step == -crossing.step
+      and last.height < @start
+      and crossing.height < @start {
+    _ = @crossings.pop()
+  } else {
+    @crossings.push(crossing)
+  }
+}
+
+// The mesh `subject` has to be added before any other.
+type Grid { bounds: Bounds, subject: Size, rays: List<Ray> }
 
 // A point on the grid. There's a ray at each whole column and row.
 type Spot { column: F64, row: F64, height: F64 }
 
-fn Grid.over(bounds: Bounds) -> Grid {
-  Grid { bounds, rays: List.filled(rays_across * rays_across, List<Crossing>()) }
+fn Grid.over(bounds: Bounds, subject: Size) -> Grid {
+  Grid { bounds, subject, rays: List.filled(rays_across * rays_across, Ray {}) }
 }
 
 const rays_per_side = F64(rays_across) / (1.0 + skew)
@@ -172,7 +201,9 @@ fn Grid.add_triangle(edit self, triangle: Triangle, owner: Size, outward: Int) {
     for column in next_ray(left.column)..next_ray(right.column) {
       share = (F64(column) - left.column) / (right.column - left.column)
       height = between(left.height, right.height, share)
-      @rays[row * rays_across + column].push(Crossing { height, owner, step: step * outward })
+      crossing = Crossing { height, owner, step: step * outward }
+      edit ray = @rays[row * rays_across + column]
+      if owner == @subject { ray.cross_subject(crossing) } else { ray.cross_other(crossing) }
     }
   }
 }

@@ -73,3 +73,12 @@ test "where two pieces of wax overlap, there's wax for two cores, but not for th
   expect faults_of(wax, [core, core]).is_empty()
   expect (units(total(faults_of(wax, [core, core, core]))) - 1.0).abs() < 0.02
 }
+
+// The top of this box slopes down through its floor, and the wedge that's below is inside out.
+test "a core's inside-out part isn't misplaced, and doesn't excuse a core that is" {
+  twisted = moved(cube(0, 100), p => if p.x == 0 { p } else { Point { ..p, z: -p.z / 2 } })
+  expect misplaced_units(twisted, cube(0, 100)) < 1e-6
+
+  in_wedge = box(point(90, 10, -10), point(100, 20, 0))
+  expect (units(total(faults_of(cube(0, 100), [twisted, in_wedge]))) - 1000.0).abs() < 1.0
+}
