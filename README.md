@@ -2,7 +2,8 @@
 
 Works out how much bronze to melt for a wax model, from its mesh in text STL. It subtracts cores,
 adds sprues, allows for shrinkage and melt loss, and shows each step. A mesh that isn't watertight
-is refused, with the ends and the line numbers of every bad edge.
+is refused, with the ends and the line numbers of every bad edge. So is a job that takes away wax
+which isn't there, with the files at fault.
 
 ## Running it
 
@@ -32,26 +33,47 @@ That prints:
 | `--density` | Required. Of the solid alloy, with its unit: `8.8g/cm3`, `8800kg/m3`, `0.318lb/in3` |
 | `--shrinkage` | Required, with its `%`. The share of its **volume** that the metal loses as it cools. A linear 1.5% is about 4.5% |
 | `--melt-loss` | Required, with its `%`. The share of the charge that's lost in melting |
-| `--core FILE` | A core's mesh. Repeat it for more |
-| `--core-volume N` | A core's volume, in cubic `--units`. Repeat it for more |
+| `--core FILE` | A core's mesh, in its place in the model's coordinates. Repeat it for more |
+| `--core-volume N` | A core's volume, in cubic `--units`, which is taken on trust. Repeat it for more |
 | `--sprue LENGTHxDIAMETER` | A round feed channel. Repeat it for more |
 | `--weight-units` | `kg` (the default), `g` or `lb`. The charge is rounded up to three places |
 
 Two vertices match if their coordinates are the same when rounded to nine decimal places.
 
-Each core is subtracted whole, so give only the part that's inside the model, or the pour will be
-short. If the wax is meshed with its hollow, don't give the core that fills it as well. Pieces that
-overlap are counted twice. If a surface passes through itself, any part that's left inside out is
-subtracted.
+Each core is subtracted whole, so give only the part that displaces wax. If the wax is meshed with
+its hollow, don't give the core that fills it as well. Pieces that overlap are counted twice. The
+report warns of a mesh that has several pieces, and of a core that reaches outside the model's box.
+A warning doesn't change the charge or the exit code.
 
-The report warns where any of those looks possible, but **a warning doesn't change the charge or the
-exit code.** It looks for misplaced cores and inside-out parts along a grid of rays, so it can miss
-one that's tiny beside the size of its whole mesh. It can't check where a `--core-volume` is.
-
-It exits with 1 if a mesh or the cores are refused, 2 for a wrong option or a file that can't be
+It exits with 1 if a mesh or the job is refused, 2 for a wrong option or a file that can't be
 opened, and 3 if the report couldn't be written, or 141 if that's because its reader went away. Two
 million small triangles take 5 to 7 s and 750 MB. A hollow mesh of long, thin ones is slower: a
-tilted drum of 32,000 takes 4 s, and twice as many take four times as long.
+tilted drum of 32,000 takes 4 s, and twice as many take four times as long. The same goes for 100
+broad cores whose bounding boxes all meet.
+
+## Misplaced volume
+
+Volume is misplaced when it's subtracted where there's no wax left to take: a core outside the wax
+or in its hollow, a core overlapping itself or another, or a part of the model that's inside out.
+It's added up over the whole job. If it's more than a thousandth of the casting (the model less all
+its cores), the job is refused, with the largest faults and their files. Cores that lie flush with
+the wax, or only touch each other, are accepted.
+
+**How short an accepted job may pour.** Misplaced cores can leave it short by a thousandth of the
+casting. A part of the model that's inside out is subtracted when it should be added, so that can
+leave it short by **two thousandths**, or 20 g in 10 kg. Whatever the estimate misses comes on top.
+
+**What the estimate can miss.** It follows a grid of rays through each mesh's bounding box, about
+a two-hundredth of the box's width and depth apart. On the shapes tested it's within 3%, so a job
+that's this near the limit may go either way. It has no guaranteed accuracy:
+
+- A fault that's narrower than the space between two rays can be missed, or be counted too large
+  and get a sound job refused. That matters most when a file's pieces are small and far apart: a
+  10 mm piece that's 5 m from the rest can be missed entirely. Give such cores a file each.
+- So can a thin sheet that lies along the rays. They lean, so that none does on a face that's square
+  to an axis.
+- A `--core-volume` has no place, so nothing checks it. If it's too large, the pour is short by all
+  of the excess.
 
 ## What's proved
 
@@ -62,12 +84,14 @@ These hold for the numbers as they were read, to nine places, in any run that do
 - What's left of the printed charge after melt loss and shrinkage fills the casting and every sprue,
   and a thousandth of a unit less wouldn't. The charge is never zero.
 - **That proof takes every core to lie wholly inside the model and clear of the others,** since its
-  casting is just the model's volume less all the cores'. Nothing enforces that. If a core sticks
-  out, or overlaps another core or another piece of itself, the pour can be short.
+  casting is just the model's volume less all the cores'. Only the estimate of misplaced volume
+  enforces that, within the limits above.
 - The charge is worked from the options that were read and from every mesh that they name, and the
   `Charge:` line shows exactly that figure, in the unit that was asked for.
 - No report is printed if an option or any file is refused, or if the cores add up to the model or
-  more. Once the meshes are measured, those cores are the only reason to refuse a job.
+  more. Nor is one printed unless all the meshes were searched, and the faults that were found add
+  up to no more than a thousandth of the casting. Finding them is only tested.
+- Once the meshes are measured, those cores and those faults are the only reasons to refuse a job.
 - A job exits with 0 only if its report was written, and with 3 if writing it gave an error.
 - The units have their defined sizes. Each sprue's volume is rounded up, with pi as
   3.141592653589793239, and "a thousandth less" is judged by that volume.
@@ -91,8 +115,9 @@ These hold for the numbers as they were read, to nine places, in any run that do
 - Reading STL files, numbers and options: that good ones are read whole, and bad ones are refused.
 - The report's rows above the charge, which are compared with exact fractions in all the units, and
   its counts.
-- The warnings. Those for misplaced cores and inside-out parts rest on estimates, and are tried on
-  drawn shapes in many poses.
+- The estimate of misplaced volume, that it counts no subtraction twice, and which files it blames.
+  It's tried on drawn cores, folds and slivers in many poses, on both sides of the limit.
+- The warnings.
 - That the figure for pi is above the true one, by less than 10^-18.
 - That the sum of tetrahedra is the space inside the mesh, that turning or mirroring doesn't change
   it, and that where a mesh sits doesn't decide whether it's refused.
