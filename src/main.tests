@@ -1,5 +1,4 @@
 // These tests run the real main on a simulated machine.
-import arrays
 import big { Integer }
 import server/scenarios { CommandResult, run_command, start_command, write_file }
 import ./geometry { Point, Triangle }
@@ -371,8 +370,7 @@ test "a job is refused just if over a thousandth is misplaced, with each subtrac
   seed: u64,
 ) with scenarios {
   // The cores all start near the ring's hollow, so that they often meet it and each other.
-  blocks =
-    crowd.map(spans => Block(arrays.map(spans, ((start, extent)) => (Start(start % 3), extent))))
+  blocks = crowd.map(([x, y, z]) => Block([(x.0 % 3, x.1), (y.0 % 3, y.1), (z.0 % 3, z.1)]))
   subtracted = blocks.flat_map(block => block.cells)
   misplaced = subtracted.size - Set.of(subtracted.filter(is_in_hollow_ring)).size
   wax = hollow_ring() + cube(20, 70)
