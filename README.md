@@ -70,8 +70,8 @@ that's this near the limit may go either way. It has no guaranteed accuracy:
 - A fault that's narrower than the space between two rays can be missed, or be counted too large
   and get a sound job refused. That matters most when a file's pieces are small and far apart: a
   10 mm piece that's 5 m from the rest can be missed entirely. Give such cores a file each.
-- So can a thin sheet that lies along the rays. They lean, so that none does on a face that's square
-  to an axis.
+- So can a thin sheet that lies along the rays. The rays lean, so this can't happen on a face that's
+  square to an axis.
 - A `--core-volume` has no place, so nothing checks it. If it's too large, the pour is short by all
   of the excess.
 
