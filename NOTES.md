@@ -1,27 +1,34 @@
 # Notes
 
 ## Open questions about the spec
-- **May two cores overlap where two pieces of the model do?** That wax is counted twice, so it's
-  taken to be there for two cores, and the job is accepted. The pour isn't short.
+None.
 
 ## Rules that must always hold
-1. The metal that's left after melt loss and shrinkage fills the casting and every sprue.
-2. I'm never told to melt more than that takes, apart from rounding up the last digit.
+1. The metal that's left after melt loss and shrinkage fills every copy, sprue and runner, and the
+   cup. No channel is ever taken as smaller than it truly is.
+2. I'm never told to melt more than that takes, apart from rounding up the last digit. That's done
+   once, for the whole tree.
 3. A mesh is measured only if each edge joins exactly two triangles that face the same way.
    Otherwise I'm shown every bad edge, and no good one.
-4. Cores that use up the whole model are an error, however large the sprues are.
+4. Cores that use up the whole model are an error, however large the rest of the tree is.
 5. A mesh's volume doesn't depend on where it sits, and a piece that's inside out never takes metal
    away from the rest.
 6. A file or an option that can't be read gives me an error, and never a charge.
 7. When more than a thousandth of the casting is found to be misplaced, I get an error and never a
    charge. Volume is misplaced if it's subtracted where there's no wax left to take. It's added up
-   over the whole job, and no subtraction is counted twice.
-8. Once the meshes are measured, rules 4 and 7 are the only reasons to refuse a job.
+   over the model and all its cores, and no subtraction is counted twice. It's judged on one
+   casting, whatever the tree.
+8. Once the meshes are measured, rules 4, 7 and 10 are the only reasons to refuse a job.
 9. The casting is the model less all its cores, each one whole. What's found to be misplaced never
    changes the charge of a job that's accepted.
+10. No report gives a charge that, as printed, weighs more than my crucible holds.
+11. The room is exact: that many copies would fit with the same runners and cup (unless it's 0), and
+    one more wouldn't.
+12. Two cores may overlap where two pieces of the model do. That wax is counted twice, so it's there
+    for both, and nothing is misplaced.
 
 ## Other rules
-- Shrinkage is by volume, so the volume to fill, sprues included, is divided by `1 - shrinkage`.
+- Shrinkage is by volume, so the volume of the whole tree is divided by `1 - shrinkage`.
 - Melt loss is a share of the charge, so the weight to pour is divided by `1 - loss`.
 - The normals in a file are ignored. The order of a triangle's corners says which way it faces.
 - A triangle with two corners at one point is left out before edges are checked, and the report
@@ -38,15 +45,21 @@
   and is taken on trust, though it makes the casting smaller, and so the thousandth too.
 - A surface that passes through itself is measured, unless rule 7 refuses it. A part of a core that's
   inside out subtracts nothing, so it isn't misplaced, and it makes up for nothing that is.
-- Every other error in the options, the meshes or the cores comes before rule 7's.
-- That refusal gives the largest fault first, and then each other that's over a ten-thousandth of
+- Every other error in the options, the meshes or the cores comes before rule 7's, and rule 10's
+  comes last of all.
+- Rule 7's refusal gives the largest fault first, and then each other that's over a ten-thousandth of
   the casting. Cores that overlap outside the wax are each reported as outside it.
+- Rule 10's refusal gives the weight needed in `--weight-units`, and the crucible's in its own unit.
 - A warning doesn't change the charge or the exit code. There's one for a mesh of several pieces,
   and one for a core whose bounding box leaves the model's.
 - Every mesh is checked, even after one has been refused.
 - A coordinate may be up to a billion units from zero, and any other number up to 10^27.
-- An option's digits beyond the ninth place are rounded the way that asks for more metal.
-- Densities, core volumes and a sprue's sizes are above 0. Allowances are from 0% to under 100%.
-- Giving an option twice is an error, except for cores and sprues.
+- An option's digits beyond the ninth place are rounded the way that asks for more metal. A
+  crucible's are dropped, so one that's under a billionth of its unit is refused as 0.
+- Densities, core volumes and a channel's sizes are above 0. Allowances are from 0% to under 100%.
+- A count may have leading zeros, but no sign, point or exponent. The cup refuses even `1@`.
+- A counted channel takes exactly as much metal as that many given one by one.
+- A density or a crucible's weight may have a space before its unit.
+- Giving an option twice is an error, except for cores, sprues and runners.
 - Volumes are shown in cm3, or in in3 for a job in inches. Each step is worked from the exact result
   of the one before, and not from the rounded figure that's shown.
