@@ -1,13 +1,14 @@
-// Works out the charge. Nothing is rounded but each sprue's volume and the charge, and both go up.
+// Works out the charge. Nothing is rounded but each channel's volume and the charge, and both go
+// up.
 import big { Integer }
 import ./billionths
-import ./quantities { Allowance, Density, LengthUnit, Sprue, WeightUnit, hundred_percent }
+import ./quantities { Allowance, Channel, Cone, Density, LengthUnit, WeightUnit, hundred_percent }
 import ./volume { Volume, specks_per_cube }
 
 pub data Job {
   model: Volume,
   cores: List<Volume>,
-  sprues: List<Sprue>,
+  sprues: List<Channel>,
   length_unit: LengthUnit,
   weight_unit: WeightUnit,
   density: Density,
@@ -28,37 +29,47 @@ pub data CoresTooLarge { cores: Volume }
 
 // Pi, times 10^18 and rounded up.
 const pi_above = 3_141_592_653_589_793_239
+const pi_scale: i128 = 1_000_000_000_000_000_000
 
-// A cylinder's volume, pi/4 * diameter^2 * length, rounded up to a whole speck.
-spec fn sprue_specks(sprue: Sprue) -> Int {
+// A cut-off cone's volume, pi * length * (a^2 + ab + b^2) / 12, rounded up to a whole speck.
+spec fn cone_specks(cone: Cone) -> Int {
   claim result > 0
 
-  divisor = 4_000_000_000_000_000_000
-  (6 * Int(sprue.diameter) * Int(sprue.diameter) * Int(sprue.length) * pi_above + divisor - 1)
-    / divisor
+  (a, b) = (Int(cone.first_diameter), Int(cone.second_diameter))
+  divisor = 12_000_000_000_000_000_000
+  (6 * (a * a + a * b + b * b) * Int(cone.length) * pi_above + divisor - 1) / divisor
+}
+
+spec fn channel_specks(channel: Channel) -> Int {
+  claim result > 0
+
+  channel.count * cone_specks(channel.cone)
 }
 
 // Pi times 10^18 lies between this and one more. These digits are from a handbook, and are kept
 // apart from `pi_above` so that a slip in that can't change them too.
 spec fn pi_digits() -> Int { 3_14159_26535_89793_238 }
 
-// A sprue's specks times 4 * 10^18, if pi times 10^18 were `pi`.
-spec fn scaled_cylinder(sprue: Sprue, pi: Int) -> Int {
-  6 * Int(sprue.diameter) * Int(sprue.diameter) * Int(sprue.length) * pi
+// A cone's specks times 48 * 10^18, if pi times 10^18 were `pi`. This is worked another way, as the
+// cylinder of its mean diameter and what the taper adds to that.
+spec fn scaled_cone(cone: Cone, pi: Int) -> Int {
+  twice_mean = Int(cone.first_diameter) + Int(cone.second_diameter)
+  taper = Int(cone.first_diameter) - Int(cone.second_diameter)
+  6 * (3 * twice_mean * twice_mean + taper * taper) * Int(cone.length) * pi
 }
 
-// A sprue is never taken as smaller than the true cylinder. It's taken as larger by less than a
+// A channel is never taken as smaller than the true cone. It's taken as larger by less than a
 // speck, plus what rounding pi up at its 18th place adds.
-pub proof fn sprue_holds_its_cylinder(sprue: Sprue) {
-  spec taken = sprue_specks(sprue)
-  claim taken * 4_000_000_000_000_000_000 >= scaled_cylinder(sprue, pi_digits() + 1)
-  claim (taken - 1) * 4_000_000_000_000_000_000 < scaled_cylinder(sprue, pi_digits() + 1)
+pub proof fn channel_holds_its_cone(cone: Cone) {
+  spec taken = cone_specks(cone)
+  claim taken * 48_000_000_000_000_000_000 >= scaled_cone(cone, pi_digits() + 1)
+  claim (taken - 1) * 48_000_000_000_000_000_000 < scaled_cone(cone, pi_digits() + 1)
 }
 
 pub spec fn core_specks(job: Job) -> Int { job.cores.sum(core => core.value()) }
 
 spec fn specks_to_fill(job: Job) -> Int {
-  job.model.value() - core_specks(job) + job.sprues.sum(sprue => sprue_specks(sprue))
+  job.model.value() - core_specks(job) + job.sprues.sum(sprue => channel_specks(sprue))
 }
 
 spec fn cubed(n: Int) -> Int { n * n * n }
@@ -100,7 +111,7 @@ pub fn work_out(job: Job) -> Steps {
   if cores.compare(job.model) >= 0 { fail CoresTooLarge { cores } }
 
   casting = job.model.sub(cores)
-  to_fill = casting.add(volume.total(job.sprues.map(sprue_volume)))
+  to_fill = casting.add(volume.total(job.sprues.map(channel_volume)))
   before_cooling = Fraction.whole(to_fill).before_losing(job.shrinkage)
   to_pour = weigh(
     in_cubic(before_cooling, job.length_unit, job.density.per_cubic),
@@ -122,12 +133,19 @@ pub fn work_out(job: Job) -> Steps {
   }
 }
 
-pub fn sprue_volume(sprue: Sprue) -> Volume {
-  claim result.value() == sprue_specks(sprue)
+pub fn channel_volume(channel: Channel) -> Volume {
+  claim result.value() == channel_specks(channel)
 
-  diameter = Integer.from_i128(sprue.diameter)
-  square_bar = diameter.mul(diameter).mul(Integer.from_i128(sprue.length)).mul_int(specks_per_cube)
-  Fraction.whole(square_bar).scaled(pi_above, 4 * billionths.one * billionths.one).rounded(:ceiling)
+  cone_volume(channel.cone).mul_int(channel.count)
+}
+
+pub fn cone_volume(cone: Cone) -> Volume {
+  claim result.value() == cone_specks(cone)
+
+  (a, b) = (Integer.from_i128(cone.first_diameter), Integer.from_i128(cone.second_diameter))
+  squares = a.mul(a).add(a.mul(b)).add(b.mul(b))
+  square_bars = squares.mul(Integer.from_i128(cone.length)).mul_int(specks_per_cube)
+  Fraction.whole(square_bars).scaled(pi_above, 12 * pi_scale).rounded(:ceiling)
 }
 
 // Converts specks of one unit of length to cubes of another.

@@ -3,8 +3,16 @@ import ./shapes { cubic_units }
 
 fn percent(whole: Int) -> Allowance { Allowance { percent: whole * billionths.one } }
 
-fn sprue_of(length: Int, diameter: Int) -> Sprue {
-  Sprue { length: length * billionths.one, diameter: diameter * billionths.one }
+fn cone_of(length: Int, first: Int, second: Int) -> Cone {
+  Cone {
+    length: length * billionths.one,
+    first_diameter: first * billionths.one,
+    second_diameter: second * billionths.one,
+  }
+}
+
+fn sprue_of(length: Int, diameter: Int) -> Channel {
+  Channel { count: 1, cone: cone_of(length, diameter, diameter) }
 }
 
 // A litre of metal that weighs 9 kg.
@@ -64,9 +72,25 @@ test "a sprue's pi is above the true one, by less than 10^-18" {
   machin = arctangent(5, ten.pow(40)).mul_int(16).sub(arctangent(239, ten.pow(40)).mul_int(4))
 
   // Its radius squared, times its length, is 10^40 cubic billionths, of six specks each.
-  specks = sprue_volume(sprue_of(10, 2_000_000))
+  specks = channel_volume(sprue_of(10, 2_000_000))
   expect specks.compare(machin.add_int(1000).mul_int(6)) > 0
   expect specks.compare(machin.sub_int(1000).add(ten.pow(22)).mul_int(6)) < 0
+}
+
+test "a taper holds the same either way up" (cone: Cone) {
+  flipped = Cone {
+    ..cone,
+    first_diameter: cone.second_diameter,
+    second_diameter: cone.first_diameter,
+  }
+
+  expect cone_volume(flipped) == cone_volume(cone)
+}
+
+test "a counted channel takes as much as that many given one by one" (channel: Channel) {
+  singly = List.filled(channel.count, Channel { ..channel, count: 1 })
+  expect work_out(Job { ..litre(), sprues: [channel] })
+    == work_out(Job { ..litre(), sprues: singly })
 }
 
 type Small = Int where 1 <= it <= 50

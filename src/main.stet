@@ -5,20 +5,22 @@ import printf
 import ./charge { Job, Steps, core_specks, fills_everything }
 import ./mesh { MeshFile }
 import ./probe { misplaced_specks }
-import ./quantities { Allowance, CoreVolume, Density, LengthUnit, Sprue, WeightUnit }
+import ./quantities { Allowance, Channel, CoreVolume, Density, LengthUnit, WeightUnit }
 import ./report { Core, specks_of }
 import ./stl
 
 // Works out how much bronze to melt for a wax model, from its mesh in text STL.
+// A SIZE is [COUNT@]LENGTHxDIAMETER[toDIAMETER], as in 120x10, 120x14to10 or 4@80x6.
+// Two diameters make a cut-off cone. A COUNT is from 1 to 1000.
 data Options {
   model: cli.File,
-  units: LengthUnit,  // of every mesh, core and sprue: mm, cm, m or in
+  units: LengthUnit,  // of every mesh, core and channel: mm, cm, m or in
   density: Density,  // of the solid alloy, as in 8.8g/cm3, 8800kg/m3 or 0.318lb/in3
   shrinkage: Allowance,  // the share of its volume that the metal loses as it cools, as in 4.5%
   melt_loss: Allowance,  // the share of the charge that's lost in melting, as in 5%
   core: List<cli.File>,  // a core's mesh
   core_volume: List<CoreVolume>,  // a core's volume, in cubic units
-  sprue: List<Sprue>,  // a round feed channel, as in 120x10
+  sprue: List<Channel>,  // a round feed channel
   weight_units: WeightUnit = :kg,  // of the charge
 }
 
@@ -30,7 +32,7 @@ Options is cli.Cli {
   melt_loss as "--melt-loss PERCENT",
   core as "--core FILE",
   core_volume as "--core-volume VOLUME",
-  sprue as "--sprue LENGTHxDIAMETER",
+  sprue as "--sprue SIZE",
   weight_units as "--weight-units"
 }
 

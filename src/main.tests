@@ -46,6 +46,18 @@ test "each step is shown" with scenarios {
   })
 }
 
+test "a channel's row gives its count and its taper, if it has them" with scenarios {
+  with_tool(() => {
+    sprues = "--sprue 120x14to10 --sprue 4@80x6 --sprue 2@120x10to14 --sprue 1@120x10to10.0"
+    expect run_command("model.stl {bronze} {sprues}").stdout.lines()[4..8] == [
+      "+ Sprue         120 mm long, 14 to 10 mm across            13.697  cm3",
+      "+ Sprue         4, each 80 mm long, 6 mm across             9.048  cm3",
+      "+ Sprue         2, each 120 mm long, 10 to 14 mm across    27.395  cm3",
+      "+ Sprue         120 mm long, 10 mm across                   9.425  cm3",
+    ]
+  })
+}
+
 test "a job can be in inches and pounds" with scenarios {
   with_tool(() => {
     options = "--units in --density 0.3lb/in3 --shrinkage 0% --melt-loss 4% --weight-units lb"
@@ -518,6 +530,7 @@ test "an option that's missing, repeated or wrong gives no charge" with scenario
       (bronze.replace("4.5%", "0.045"), "--shrinkage"),
       ("{bronze} --melt-loss 1%", "--melt-loss"),
       ("{bronze} --sprue 120", "--sprue"),
+      ("{bronze} --sprue 1001@120x10", "--sprue"),
       ("{bronze} --core-volume -5", "--core-volume"),
     )
     ran = run_command("model.stl {options}")
@@ -535,7 +548,7 @@ test "a reader that goes away ends the tool with 141" with scenarios {
 
 type Small = Int where 1 <= it <= 99
 type Few = List<Small> where it.size <= 3
-type FewPairs = List<(Small, Small)> where it.size <= 3
+type FewChannels = List<(Small, Taper)> where it.size <= 3
 type PerMille = Int where 0 <= it <= 999
 
 // These are kept apart from the program's own tables. A length is in tenths of a millimetre, and a
@@ -553,13 +566,15 @@ table Weight | size: Int {
   lb         | 45_359_237
 }
 
+data Taper { length: Small, top: Small, bottom: Small? }
+
 // A job as a user would give it. Each meshed core is a bar of that length and 1 x 1 across, and the
 // model is a box of 7 x `height` x 101 around them. The other amounts are in tenths.
 data Order {
   height: Small,
   meshed_cores: Few,
   given_cores: Few,
-  sprues: FewPairs,
+  sprues: FewChannels,
   length: Length,
   weight: Weight,
   density: (Small, Weight, Length),
@@ -568,6 +583,11 @@ data Order {
 } where height >= 3
 
 fn tenths(count: Int) -> Text { "{count / 10}.{count % 10}" }
+
+fn Taper.option(self) -> Text {
+  cylinder = "{tenths(@length)}x{tenths(@top)}"
+  if @bottom is some(bottom) { "{cylinder}to{tenths(bottom)}" } else { cylinder }
+}
 
 fn run_order(order: Order) -> CommandResult {
   write_file("wax.stl", stl_text(box(point(0, 0, 0), point(7, order.height, 101))))
@@ -582,9 +602,7 @@ fn run_order(order: Order) -> CommandResult {
   }
 
   for core in order.given_cores { command += " --core-volume {tenths(core)}" }
-  for (length, diameter) in order.sprues {
-    command += " --sprue {tenths(length)}x{tenths(diameter)}"
-  }
+  for (count, taper) in order.sprues { command += " --sprue {count}@{taper.option()}" }
 
   run_command(command)
 }
@@ -612,12 +630,17 @@ fn Ratio.figure(self, rounding: Round) -> Text {
   "{thousandths / 1000}.{Int(thousandths % 1000).zero_pad(3)}"
 }
 
+fn Taper.space(self, count: Int) -> Ratio {
+  pi = Ratio(3_141_592_653_589_793_239, 1_000_000_000_000_000_000)
+  bottom = @bottom else return pi.times(count * @top * @top * @length, 4000)
+  pi.times(count * @length * (@top * @top + @top * bottom + bottom * bottom), 12_000)
+}
+
 // What each row of the report should end with, and then the charge.
 fn figures_by_hand(order: Order) -> List<Text> {
   wax = 7 * order.height * 101
   casting = Ratio(10 * (wax - order.meshed_cores.sum()) - order.given_cores.sum(), 10)
-  pi = Ratio(3_141_592_653_589_793_239, 1_000_000_000_000_000_000)
-  sprues = order.sprues.map(((length, diameter)) => pi.times(diameter * diameter * length, 4000))
+  sprues = order.sprues.map(((count, taper)) => taper.space(count))
   var to_fill = copy casting
   for sprue in sprues { to_fill = to_fill.plus(sprue) }
   hot = to_fill.times(1000, 1000 - order.shrinkage)

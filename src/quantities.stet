@@ -31,14 +31,22 @@ pub proof fn units_are_as_defined() {
 pub const hundred_percent = 100 * billionths.one
 
 pub type Positive = i128 where it > 0
+pub type Count = Int where 1 <= it <= 1000
 pub data Allowance { percent: Int } where 0 <= percent < hundred_percent
 pub data Density { amount: Positive, weight: WeightUnit, per_cubic: LengthUnit }
-pub data Sprue { length: Positive, diameter: Positive }
 pub data CoreVolume { cubic_units: Positive }
+
+// A cut-off cone, with its diameters in the order given. It's a cylinder if they're equal.
+pub data Cone { length: Positive, first_diameter: Positive, second_diameter: Positive }
+
+// One or more channels of the same size.
+pub data Channel { count: Count, cone: Cone }
 
 fn read_positive(text: Str, rounding: Round) -> Positive? {
   Positive.of(try billionths.parse(text, rounding))
 }
+
+fn read_count(text: Str) -> Count? { Count.of(try text.parse_digits(10)) }
 
 pub LengthUnit is Shown, FromText {
   misfit = "has to be mm, cm, m or in"
@@ -79,17 +87,39 @@ pub Density is Shown, FromText {
   }
 }
 
-pub Sprue is Shown, FromText {
-  misfit = "has to be LENGTHxDIAMETER, both above 0, as in 120x10"
+pub Cone is Shown, FromText {
+  misfit = "has to be LENGTHxDIAMETER[toDIAMETER], with sizes above 0 and no count, as in 80x90to30"
 
-  fn text(self) -> Text { "{billionths.text(@length)}x{billionths.text(@diameter)}" }
+  fn text(self) -> Text { "{billionths.text(@length)}x{@diameters_text("to")}" }
 
-  fn read(text: Str) -> Sprue? {
-    (length, some(diameter)) = text.cut('x') else return none
-    Sprue {
+  fn read(text: Str) -> Cone? {
+    (length, some(diameters)) = text.cut('x') else return none
+    (first, second) = diameters.cut_text("to")
+    Cone {
       length: try read_positive(length, :ceiling),
-      diameter: try read_positive(diameter, :ceiling),
+      first_diameter: try read_positive(first, :ceiling),
+      second_diameter: try read_positive(second else first, :ceiling),
     }
+  }
+}
+
+// Equal diameters are written as one.
+pub fn Cone.diameters_text(self, separator: Str) -> Text {
+  first = billionths.text(@first_diameter)
+  if @first_diameter == @second_diameter { return first }
+  "{first}{separator}{billionths.text(@second_diameter)}"
+}
+
+pub Channel is Shown, FromText {
+  misfit = "has to be [COUNT@]LENGTHxDIAMETER[toDIAMETER], with sizes above 0 and a count from 1 to 1000, as in 120x10, 120x14to10 or 4@80x6"
+
+  fn text(self) -> Text {
+    if @count == 1 { "{@cone}" } else { "{@count}@{@cone}" }
+  }
+
+  fn read(text: Str) -> Channel? {
+    (count, some(cone)) = text.cut('@') else return Channel { count: 1, cone: try Cone.read(text) }
+    Channel { count: try read_count(count), cone: try Cone.read(cone) }
   }
 }
 

@@ -15,9 +15,29 @@ test "a density needs its unit" {
     is none
 }
 
-test "a sprue is a length and then a diameter" {
-  expect Sprue.read("120x9.5") == Sprue { length: 120_000_000_000, diameter: 9_500_000_000 }
-  expect Sprue.read(each("120", "120x", "x10", "0x10", "120x0", "-120x-10", "2x120x10")) is none
+test "a channel is a length and then a diameter" {
+  cone = Cone {
+    length: 120_000_000_000,
+    first_diameter: 9_500_000_000,
+    second_diameter: 9_500_000_000,
+  }
+
+  expect Channel.read("120x9.5") == Channel { count: 1, cone }
+  expect Channel.read(each("120", "120x", "x10", "0x10", "120x0", "-120x-10", "2x120x10")) is none
+}
+
+test "a channel may have a second diameter" {
+  expect Channel.read("3x1e1to.5")?.cone
+    == Cone { length: 3_000_000_000, first_diameter: 10_000_000_000, second_diameter: 500_000_000 }
+  expect Channel.read(each("9x5to", "9xto5", "9x5to0", "9x0to5", "9x5to-5", "9x5to4to3", "9to8x5"))
+    is none
+}
+
+test "a channel may have a count, in digits from 1 to 1000" {
+  expect ["1", "04", "1000"].map(count => Channel.read("{count}@80x6")?.count) == [1, 4, 1000]
+  bad = each("", "0", "1001", "-1", "+4", "4.0", "1e2", "1_0", " 4", "2@2", "18446744073709551617")
+  expect Channel.read("{bad}@80x6") is none
+  expect Channel.read(each("4@", "4@80", "80x6@4")) is none
 }
 
 test "a core can't add metal" { expect CoreVolume.read(each("-5", "0", "5cm3")) is none }
@@ -25,6 +45,7 @@ test "a core can't add metal" { expect CoreVolume.read(each("-5", "0", "5cm3")) 
 test "digits beyond the ninth place are rounded toward more metal" {
   expect Allowance.read("1.0000000001%")?.percent == 1_000_000_001
   expect Density.read("1.0000000001g/cm3")?.amount == 1_000_000_001
-  expect Sprue.read("1e-10x1e-10") == Sprue { length: 1, diameter: 1 }
+  expect Channel.read(each("1e-10x1e-10", "1e-10x1e-10to1e-10"))?.cone
+    == Cone { length: 1, first_diameter: 1, second_diameter: 1 }
   expect CoreVolume.read("1.9999999999")?.cubic_units == 1_999_999_999
 }

@@ -5,7 +5,7 @@ import ./billionths
 import ./charge { Fraction, Job, Steps }
 import ./mesh { MeshFile }
 import ./probe { Cause, Fault }
-import ./quantities { CoreVolume, LengthUnit, WeightUnit }
+import ./quantities { Channel, CoreVolume, LengthUnit, WeightUnit }
 import ./volume { Volume }
 
 pub type Core = meshed(MeshFile) | given(CoreVolume)
@@ -50,11 +50,7 @@ pub fn text(model: MeshFile, cores: [Core], job: Job, steps: Steps) -> Text {
   }
 
   rows.push(volume_row("= Casting", "", steps.casting, unit))
-  for sprue in job.sprues {
-    size =
-      "{billionths.text(sprue.length)} {unit} long, {billionths.text(sprue.diameter)} {unit} across"
-    rows.push(volume_row("+ Sprue", size, charge.sprue_volume(sprue), unit))
-  }
+  for sprue in job.sprues { rows.push(channel_row("+ Sprue", sprue, unit)) }
 
   weight_unit = job.weight_unit.name
   to_melt = decimal(steps.charge_thousandths)
@@ -157,6 +153,13 @@ fn explain(cause: Cause, meshes: [MeshFile]) -> Text {
 table shown_unit(unit: LengthUnit) -> LengthUnit {
   :millimetre or :centimetre or :metre => :centimetre
   :inch                                => :inch
+}
+
+fn channel_row(step: Str, channel: Channel, unit: LengthUnit) -> List<Text> {
+  count = if channel.count == 1 { "" } else { "{channel.count}, each " }
+  length = billionths.text(channel.cone.length)
+  size = "{count}{length} {unit} long, {channel.cone.diameters_text(" to ")} {unit} across"
+  volume_row(step, size, charge.channel_volume(channel), unit)
 }
 
 fn volume_row(step: Str, detail: Str, specks: Volume, unit: LengthUnit) -> List<Text> {
