@@ -2,13 +2,19 @@
 // up.
 import big { Integer }
 import ./billionths
-import ./quantities { Allowance, Channel, Cone, Density, LengthUnit, WeightUnit, hundred_percent }
+import ./quantities {
+  Allowance, Channel, Cone, Count, Density, LengthUnit, WeightUnit, hundred_percent,
+}
 import ./volume { Volume, specks_per_cube }
 
+// Each copy has all the cores and sprues. The copies share the runners and the cup.
 pub data Job {
   model: Volume,
   cores: List<Volume>,
   sprues: List<Channel>,
+  copies: Count,
+  runners: List<Channel>,
+  cup: Cone?,
   length_unit: LengthUnit,
   weight_unit: WeightUnit,
   density: Density,
@@ -19,6 +25,8 @@ pub data Job {
 // Volumes are in specks, and weights are in the job's unit.
 pub data Steps {
   casting: Volume,
+  each_copy: Volume,
+  all_copies: Volume,
   to_fill: Volume,
   before_cooling: Fraction,
   to_pour: Fraction,
@@ -68,16 +76,24 @@ pub proof fn channel_holds_its_cone(cone: Cone) {
 
 pub spec fn core_specks(job: Job) -> Int { job.cores.sum(core => core.value()) }
 
-spec fn specks_to_fill(job: Job) -> Int {
+spec fn copy_specks(job: Job) -> Int {
   job.model.value() - core_specks(job) + job.sprues.sum(sprue => channel_specks(sprue))
 }
+
+spec fn shared_specks(job: Job) -> Int {
+  cup = if job.cup is some(cone) { cone_specks(cone) } else { 0 }
+  job.runners.sum(runner => channel_specks(runner)) + cup
+}
+
+// The job's tree, if it had this many copies.
+spec fn tree_specks(job: Job, copies: Int) -> Int { copies * copy_specks(job) + shared_specks(job) }
 
 spec fn cubed(n: Int) -> Int { n * n * n }
 
 // Follows a charge forward through the foundry: some is lost in the melt, the rest shrinks, and
 // what remains has to weigh as much as solid metal that fills everything.
 pub spec fn fills_everything(job: Job, thousandths: Int) -> Bool {
-  thousandths * left_of_a_thousandth(job) >= solid_weight(job, specks_to_fill(job))
+  thousandths * left_of_a_thousandth(job) >= solid_weight(job, tree_specks(job, job.copies))
 }
 
 // These two weights are in micrograms, and each is multiplied by the other's divisors.
@@ -111,7 +127,9 @@ pub fn work_out(job: Job) -> Steps {
   if cores.compare(job.model) >= 0 { fail CoresTooLarge { cores } }
 
   casting = job.model.sub(cores)
-  to_fill = casting.add(volume.total(job.sprues.map(channel_volume)))
+  each_copy = casting.add(volume.total(job.sprues.map(channel_volume)))
+  all_copies = each_copy.mul_int(job.copies)
+  to_fill = all_copies.add(shared_volume(job))
   before_cooling = Fraction.whole(to_fill).before_losing(job.shrinkage)
   to_pour = weigh(
     in_cubic(before_cooling, job.length_unit, job.density.per_cubic),
@@ -119,18 +137,27 @@ pub fn work_out(job: Job) -> Steps {
     job.weight_unit,
   )
   charge = to_pour.before_losing(job.melt_loss)
-  prove to_fill.value() == specks_to_fill(job)
+  prove to_fill.value() == tree_specks(job, job.copies)
   prove to_fill.value() > 0
   prove charge.numerator.value() * 1000 == solid_weight(job, to_fill.value())
   prove charge.denominator.value() == left_of_a_thousandth(job)
   prove charge.numerator.value() > 0
   Steps {
     casting,
+    each_copy,
+    all_copies,
     to_fill,
     before_cooling,
     to_pour,
     charge_thousandths: charge.thousandths(:ceiling),
   }
+}
+
+fn shared_volume(job: Job) -> Volume {
+  claim result.value() == shared_specks(job)
+
+  runners = volume.total(job.runners.map(channel_volume))
+  if job.cup is some(cup) { runners.add(cone_volume(cup)) } else { runners }
 }
 
 pub fn channel_volume(channel: Channel) -> Volume {
@@ -139,7 +166,7 @@ pub fn channel_volume(channel: Channel) -> Volume {
   cone_volume(channel.cone).mul_int(channel.count)
 }
 
-pub fn cone_volume(cone: Cone) -> Volume {
+fn cone_volume(cone: Cone) -> Volume {
   claim result.value() == cone_specks(cone)
 
   (a, b) = (Integer.from_i128(cone.first_diameter), Integer.from_i128(cone.second_diameter))

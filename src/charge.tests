@@ -21,6 +21,9 @@ fn litre() -> Job {
     model: cubic_units(1000),
     cores: [],
     sprues: [],
+    copies: 1,
+    runners: [],
+    cup: none,
     length_unit: :centimetre,
     weight_unit: :kg,
     density: Density { amount: 9 * billionths.one, weight: :g, per_cubic: :centimetre },
@@ -42,6 +45,11 @@ test "a loss is made up in full, and not just added on top" {
 test "the least bit over is rounded up" {
   expect thousandths(Job { ..litre(), model: cubic_units(1000).add_int(1) }) == 9001
   expect thousandths(Job { ..litre(), model: Integer.from_int(1) }) == 1
+}
+
+test "the charge is rounded up once, and not for each copy" {
+  expect thousandths(Job { ..litre(), model: cubic_units(1000).add_int(1), copies: 1000 })
+    == 9_000_001
 }
 
 test "cores that use up the model are refused, even with a sprue" {
@@ -120,6 +128,7 @@ test "the charge agrees with a pocket calculator, in any units" (
   melt_loss: Percent,
 ) {
   job = Job {
+    ..litre(),
     model: cubic_units(casting + cores.sum()),
     cores: cores.map(core => cubic_units(core)),
     sprues: sprues.map(((length, diameter)) => sprue_of(length, diameter)),

@@ -5,7 +5,9 @@ import printf
 import ./charge { Job, Steps, core_specks, fills_everything }
 import ./mesh { MeshFile }
 import ./probe { misplaced_specks }
-import ./quantities { Allowance, Channel, CoreVolume, Density, LengthUnit, WeightUnit }
+import ./quantities {
+  Allowance, Channel, Cone, Copies, CoreVolume, Density, LengthUnit, WeightUnit,
+}
 import ./report { Core, specks_of }
 import ./stl
 
@@ -20,7 +22,10 @@ data Options {
   melt_loss: Allowance,  // the share of the charge that's lost in melting, as in 5%
   core: List<cli.File>,  // a core's mesh
   core_volume: List<CoreVolume>,  // a core's volume, in cubic units
-  sprue: List<Channel>,  // a round feed channel
+  sprue: List<Channel>,  // a round channel that feeds one copy
+  copies: Copies = Copies { count: 1 },  // of the model, each with all the cores and sprues
+  runner: List<Channel>,  // a round channel that the copies share
+  cup: Cone?,  // the pouring cup, which is shared and takes no count
   weight_units: WeightUnit = :kg,  // of the charge
 }
 
@@ -33,6 +38,9 @@ Options is cli.Cli {
   core as "--core FILE",
   core_volume as "--core-volume VOLUME",
   sprue as "--sprue SIZE",
+  copies as "--copies COUNT",
+  runner as "--runner SIZE",
+  cup as "--cup SIZE",
   weight_units as "--weight-units"
 }
 
@@ -43,6 +51,9 @@ spec fn is_as_asked(job: Job, options: Options, meshes: [MeshFile]) -> Bool {
     and job.model.value() == meshes[0].solid.volume.value()
     and core_specks(job) == cores_asked_for(options, meshes)
     and job.sprues == options.sprue
+    and job.copies == options.copies.count
+    and job.runners == options.runner
+    and job.cup == options.cup
     and job.length_unit == options.units
     and job.weight_unit == options.weight_units
     and job.density == options.density
@@ -162,6 +173,9 @@ fn run(options: Options) {
     model: model.solid.volume,
     cores: cores.map(core => core.volume()),
     sprues: options.sprue,
+    copies: options.copies.count,
+    runners: options.runner,
+    cup: options.cup,
     length_unit: options.units,
     weight_unit: options.weight_units,
     density: options.density,

@@ -488,6 +488,81 @@ test "cores that use up the model are an error" with scenarios {
   })
 }
 
+// Cores and sprues for `write_pillar`'s meshes, and a tree to pour them on.
+const six_pillars =
+  "wax.stl --core core.stl --core-volume 500 --sprue 2@30x8 --sprue 40x10to6 --copies 6 "
+    + "--cup 80x90to30 --runner 200x25to18 --runner 3@90x15"
+
+fn write_pillar() {
+  write_file("wax.stl", stl_text(box(point(0, 0, 0), point(40, 40, 100))))
+  write_file("core.stl", stl_text(box(point(4, 4, 0), point(36, 36, 96))))
+}
+
+test "one copy with a cup has no rows for copies" with scenarios {
+  with_tool(() => {
+    channels = "--sprue 120x14to10 --sprue 4@80x6 --cup 80x90to30"
+    expect run_job(cube(0, 100), [], channels) == CommandResult {
+      stdout: """
+        The model measures 100 x 100 x 100 mm.
+
+        Wax model       wax.stl, 12 triangles            1000.000  cm3
+        = Casting                                        1000.000  cm3
+        + Sprue         120 mm long, 14 to 10 mm across    13.697  cm3
+        + Sprue         4, each 80 mm long, 6 mm across     9.048  cm3
+        + Cup           80 mm long, 90 to 30 mm across    245.044  cm3
+        = To fill                                        1267.789  cm3
+        With shrinkage  / (100% - 4.5%)                  1327.528  cm3
+        Weight to pour  x 8.8 g/cm3                        11.683  kg
+        With melt loss  / (100% - 5%)                      12.298  kg
+
+        Charge: 12.298 kg
+
+        """,
+    }
+  })
+}
+
+test "each copy has the cores and sprues, and they all share the runners and the cup"
+    with scenarios {
+  with_tool(() => {
+    write_pillar()
+    expect run_command("{six_pillars} {bronze}") == CommandResult {
+      stdout: """
+        The model measures 40 x 40 x 100 mm.
+
+        Wax model       wax.stl, 12 triangles             160.000  cm3
+        - Core          core.stl, 12 triangles             98.304  cm3
+        - Core          given as 500 mm3                    0.500  cm3
+        = Casting                                          61.196  cm3
+        + Sprue         2, each 30 mm long, 8 mm across     3.016  cm3
+        + Sprue         40 mm long, 10 to 6 mm across       2.053  cm3
+        = Each copy                                        66.264  cm3
+        All copies      x 6                               397.587  cm3
+        + Runner        200 mm long, 25 to 18 mm across    73.251  cm3
+        + Runner        3, each 90 mm long, 15 mm across   47.713  cm3
+        + Cup           80 mm long, 90 to 30 mm across    245.044  cm3
+        = To fill                                         763.595  cm3
+        With shrinkage  / (100% - 4.5%)                   799.576  cm3
+        Weight to pour  x 8.8 g/cm3                         7.037  kg
+        With melt loss  / (100% - 5%)                       7.407  kg
+
+        Charge: 7.407 kg
+
+        """,
+    }
+  })
+}
+
+test "cores and misplaced volume are judged on one casting, whatever the tree" with scenarios {
+  with_tool(() => {
+    tree = "--copies 1000 --sprue 9@900x90 --runner 900x900 --cup 900x900to90"
+    core = each(cube(0, 100), box(point(10, 10, -1), point(90, 90, 90)))
+    alone = run_job(cube(0, 100), [core])
+    expect alone.exit_code == 1 and run_job(cube(0, 100), [core], tree) == alone
+    expect not is_refused(run_job(cube(0, 100), [cube(10, 90), cube(5, 15)], tree))
+  })
+}
+
 test "every file that can't be used is reported" with scenarios {
   with_tool(() => {
     expect run_command("missing.stl --core notes.txt {bronze}") == refused(
@@ -531,6 +606,12 @@ test "an option that's missing, repeated or wrong gives no charge" with scenario
       ("{bronze} --melt-loss 1%", "--melt-loss"),
       ("{bronze} --sprue 120", "--sprue"),
       ("{bronze} --sprue 1001@120x10", "--sprue"),
+      ("{bronze} --copies 0", "--copies"),
+      ("{bronze} --copies +2", "--copies"),
+      ("{bronze} --copies 1 --copies 1", "--copies"),
+      ("{bronze} --runner 0@90x15", "--runner"),
+      ("{bronze} --cup 1@80x90to30", "--cup"),
+      ("{bronze} --cup 80x90 --cup 80x90", "--cup"),
       ("{bronze} --core-volume -5", "--core-volume"),
     )
     ran = run_command("model.stl {options}")
@@ -575,6 +656,9 @@ data Order {
   meshed_cores: Few,
   given_cores: Few,
   sprues: FewChannels,
+  copies: Small,
+  runners: FewChannels,
+  cup: Taper?,
   length: Length,
   weight: Weight,
   density: (Small, Weight, Length),
@@ -603,6 +687,9 @@ fn run_order(order: Order) -> CommandResult {
 
   for core in order.given_cores { command += " --core-volume {tenths(core)}" }
   for (count, taper) in order.sprues { command += " --sprue {count}@{taper.option()}" }
+  command += " --copies {order.copies}"
+  if order.cup is some(cup) { command += " --cup {cup.option()}" }
+  for (count, taper) in order.runners { command += " --runner {count}@{taper.option()}" }
 
   run_command(command)
 }
@@ -641,8 +728,15 @@ fn figures_by_hand(order: Order) -> List<Text> {
   wax = 7 * order.height * 101
   casting = Ratio(10 * (wax - order.meshed_cores.sum()) - order.given_cores.sum(), 10)
   sprues = order.sprues.map(((count, taper)) => taper.space(count))
-  var to_fill = copy casting
-  for sprue in sprues { to_fill = to_fill.plus(sprue) }
+  var one_copy = copy casting
+  for sprue in sprues { one_copy = one_copy.plus(sprue) }
+  all_copies = one_copy.times(order.copies, 1)
+  copy_rows: List<Ratio> = if order.copies > 1 { [one_copy, all_copies] } else { [] }
+
+  var trunk = order.runners.map(((count, taper)) => taper.space(count))
+  if order.cup is some(cup) { trunk.push(cup.space(1)) }
+  var to_fill = copy all_copies
+  for channel in trunk { to_fill = to_fill.plus(channel) }
   hot = to_fill.times(1000, 1000 - order.shrinkage)
 
   (amount, weight, per_cubic) = order.density
@@ -657,6 +751,8 @@ fn figures_by_hand(order: Order) -> List<Text> {
     + order.given_cores.map(core => Ratio(core, 10))
     + [casting]
     + sprues
+    + copy_rows
+    + trunk
     + [to_fill, hot]
   converted = volumes.map(space => space.times(order.length.size.pow(3), shown.size.pow(3)))
   converted.map(space => "{space.figure(:half_up)} {shown.word}3")

@@ -35,6 +35,7 @@ pub type Count = Int where 1 <= it <= 1000
 pub data Allowance { percent: Int } where 0 <= percent < hundred_percent
 pub data Density { amount: Positive, weight: WeightUnit, per_cubic: LengthUnit }
 pub data CoreVolume { cubic_units: Positive }
+pub data Copies { count: Count }
 
 // A cut-off cone, with its diameters in the order given. It's a cylinder if they're equal.
 pub data Cone { length: Positive, first_diameter: Positive, second_diameter: Positive }
@@ -121,6 +122,13 @@ pub Channel is Shown, FromText {
     (count, some(cone)) = text.cut('@') else return Channel { count: 1, cone: try Cone.read(text) }
     Channel { count: try read_count(count), cone: try Cone.read(cone) }
   }
+}
+
+pub Copies is Shown, FromText {
+  misfit = "has to be a whole number in digits, from 1 to 1000"
+
+  fn text(self) -> Text { "{@count}" }
+  fn read(text: Str) -> Copies? { Copies { count: try read_count(text) } }
 }
 
 pub CoreVolume is Shown, FromText {

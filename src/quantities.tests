@@ -33,10 +33,10 @@ test "a channel may have a second diameter" {
     is none
 }
 
-test "a channel may have a count, in digits from 1 to 1000" {
+test "a count of channels or copies is in digits, from 1 to 1000" {
   expect ["1", "04", "1000"].map(count => Channel.read("{count}@80x6")?.count) == [1, 4, 1000]
   bad = each("", "0", "1001", "-1", "+4", "4.0", "1e2", "1_0", " 4", "2@2", "18446744073709551617")
-  expect Channel.read("{bad}@80x6") is none
+  expect Channel.read("{bad}@80x6") is none and Copies.read(bad) is none
   expect Channel.read(each("4@", "4@80", "80x6@4")) is none
 }
 

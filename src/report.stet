@@ -50,7 +50,7 @@ pub fn text(model: MeshFile, cores: [Core], job: Job, steps: Steps) -> Text {
   }
 
   rows.push(volume_row("= Casting", "", steps.casting, unit))
-  for sprue in job.sprues { rows.push(channel_row("+ Sprue", sprue, unit)) }
+  rows.append(tree_rows(job, steps))
 
   weight_unit = job.weight_unit.name
   to_melt = decimal(steps.charge_thousandths)
@@ -72,6 +72,23 @@ pub fn text(model: MeshFile, cores: [Core], job: Job, steps: Steps) -> Text {
   report += "\nCharge: {to_melt} {weight_unit}\n"
   for warning in warnings(model, cores) { report += "Warning: {warning}.\n" }
   report
+}
+
+// The steps between one casting and all that's to be filled.
+fn tree_rows(job: Job, steps: Steps) -> List<List<Text>> {
+  unit = job.length_unit
+  var rows = job.sprues.map(sprue => channel_row("+ Sprue", sprue, unit))
+  if job.copies > 1 {
+    rows.push(volume_row("= Each copy", "", steps.each_copy, unit))
+    rows.push(volume_row("All copies", "x {job.copies}", steps.all_copies, unit))
+  }
+
+  for runner in job.runners { rows.push(channel_row("+ Runner", runner, unit)) }
+  if job.cup is some(cone) {
+    rows.push(channel_row("+ Cup", Channel { count: 1, cone }, unit))
+  }
+
+  rows
 }
 
 // These aren't errors, since a flush core can reach out by a rounding, and pieces needn't overlap.
