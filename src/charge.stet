@@ -27,6 +27,7 @@ pub data Steps {
   casting: Volume,
   each_copy: Volume,
   all_copies: Volume,
+  shared_channels: Volume,
   to_fill: Volume,
   before_cooling: Fraction,
   to_pour: Fraction,
@@ -76,11 +77,11 @@ pub proof fn channel_holds_its_cone(cone: Cone) {
 
 pub spec fn core_specks(job: Job) -> Int { job.cores.sum(core => core.value()) }
 
-spec fn copy_specks(job: Job) -> Int {
+pub spec fn copy_specks(job: Job) -> Int {
   job.model.value() - core_specks(job) + job.sprues.sum(sprue => channel_specks(sprue))
 }
 
-spec fn shared_specks(job: Job) -> Int {
+pub spec fn shared_specks(job: Job) -> Int {
   cup = if job.cup is some(cone) { cone_specks(cone) } else { 0 }
   job.runners.sum(runner => channel_specks(runner)) + cup
 }
@@ -94,6 +95,11 @@ spec fn cubed(n: Int) -> Int { n * n * n }
 // what remains has to weigh as much as solid metal that fills everything.
 pub spec fn fills_everything(job: Job, thousandths: Int) -> Bool {
   thousandths * left_of_a_thousandth(job) >= solid_weight(job, tree_specks(job, job.copies))
+}
+
+// The charge in thousandths, if the job's tree had this many copies.
+pub spec fn least_charge(job: Job, copies: Int) -> Int {
+  solid_weight(job, tree_specks(job, copies)).ceil_div(left_of_a_thousandth(job))
 }
 
 // These two weights are in micrograms, and each is multiplied by the other's divisors.
@@ -129,13 +135,10 @@ pub fn work_out(job: Job) -> Steps {
   casting = job.model.sub(cores)
   each_copy = casting.add(volume.total(job.sprues.map(channel_volume)))
   all_copies = each_copy.mul_int(job.copies)
-  to_fill = all_copies.add(shared_volume(job))
+  shared_channels = shared_volume(job)
+  to_fill = all_copies.add(shared_channels)
   before_cooling = Fraction.whole(to_fill).before_losing(job.shrinkage)
-  to_pour = weigh(
-    in_cubic(before_cooling, job.length_unit, job.density.per_cubic),
-    job.density,
-    job.weight_unit,
-  )
+  to_pour = weigh(before_cooling, job)
   charge = to_pour.before_losing(job.melt_loss)
   prove to_fill.value() == tree_specks(job, job.copies)
   prove to_fill.value() > 0
@@ -146,11 +149,22 @@ pub fn work_out(job: Job) -> Steps {
     casting,
     each_copy,
     all_copies,
+    shared_channels,
     to_fill,
     before_cooling,
     to_pour,
     charge_thousandths: charge.thousandths(:ceiling),
   }
+}
+
+// Works the other way, from a charge to the most specks that it fills.
+pub fn most_filled_by(job: Job, thousandths: Integer) -> Integer {
+  hot_speck = Fraction.whole(Integer.from_int(1)).before_losing(job.shrinkage)
+  per_speck = weigh(hot_speck, job).before_losing(job.melt_loss)
+  Fraction {
+    numerator: thousandths.mul(per_speck.denominator),
+    denominator: per_speck.numerator.mul_int(1000),
+  }.rounded(:floor)
 }
 
 fn shared_volume(job: Job) -> Volume {
@@ -187,8 +201,10 @@ pub fn in_cubic(specks: Fraction, from: LengthUnit, to: LengthUnit) -> Fraction 
 const specks_per_cubic_unit =
   i128(specks_per_cube * billionths.one) * (billionths.one * billionths.one)
 
-fn weigh(cubes: Fraction, density: Density, unit: WeightUnit) -> Fraction {
-  cubes.scaled(density.amount, billionths.one).scaled(density.weight.micrograms, unit.micrograms)
+fn weigh(specks: Fraction, job: Job) -> Fraction {
+  in_cubic(specks, job.length_unit, job.density.per_cubic)
+    .scaled(job.density.amount, billionths.one)
+    .scaled(job.density.weight.micrograms, job.weight_unit.micrograms)
 }
 
 // An exact amount.
@@ -198,7 +214,7 @@ pub fn Fraction.whole(numerator: Integer) -> Fraction {
   Fraction { numerator, denominator: Integer.from_int(1) }
 }
 
-fn Fraction.scaled(self, times: i128, over: i128) -> Fraction {
+pub fn Fraction.scaled(self, times: i128, over: i128) -> Fraction {
   require over > 0
   claim result.numerator.value() == @numerator.value() * times
   claim result.denominator.value() == @denominator.value() * over
@@ -216,7 +232,7 @@ fn Fraction.before_losing(self, loss: Allowance) -> Fraction {
 
 pub fn Fraction.thousandths(self, rounding: Round) -> Integer { @scaled(1000, 1).rounded(rounding) }
 
-fn Fraction.rounded(self, rounding: Round) -> Integer {
+pub fn Fraction.rounded(self, rounding: Round) -> Integer {
   claim big.is_rounded_quotient(result.value(), @numerator.value(), @denominator.value(), rounding)
 
   @numerator.div_rounded(@denominator, rounding) else panic("a denominator is above 0")

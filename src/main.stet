@@ -1,12 +1,14 @@
 // The command: reads the options and the meshes, and prints the report or what's wrong.
+import big { Integer }
 import cli
 import io
 import printf
 import ./charge { Job, Steps, core_specks, fills_everything }
+import ./crucible { Crucible }
 import ./mesh { MeshFile }
 import ./probe { misplaced_specks }
 import ./quantities {
-  Allowance, Channel, Cone, Copies, CoreVolume, Density, LengthUnit, WeightUnit,
+  Allowance, Channel, Cone, Copies, CoreVolume, Density, LengthUnit, Capacity, WeightUnit,
 }
 import ./report { Core, specks_of }
 import ./stl
@@ -14,6 +16,7 @@ import ./stl
 // Works out how much bronze to melt for a wax model, from its mesh in text STL.
 // A SIZE is [COUNT@]LENGTHxDIAMETER[toDIAMETER], as in 120x10, 120x14to10 or 4@80x6.
 // Two diameters make a cut-off cone. A COUNT is from 1 to 1000.
+// With a crucible, it says how many copies there's room for, and refuses a tree that won't fit.
 data Options {
   model: cli.File,
   units: LengthUnit,  // of every mesh, core and channel: mm, cm, m or in
@@ -26,6 +29,7 @@ data Options {
   copies: Copies = Copies { count: 1 },  // of the model, each with all the cores and sprues
   runner: List<Channel>,  // a round channel that the copies share
   cup: Cone?,  // the pouring cup, which is shared and takes no count
+  crucible: Capacity?,  // the most that you can melt, as in 30kg, 500g or 60lb
   weight_units: WeightUnit = :kg,  // of the charge
 }
 
@@ -41,6 +45,7 @@ Options is cli.Cli {
   copies as "--copies COUNT",
   runner as "--runner SIZE",
   cup as "--cup SIZE",
+  crucible as "--crucible WEIGHT",
   weight_units as "--weight-units"
 }
 
@@ -68,9 +73,14 @@ spec fn cores_asked_for(options: Options, meshes: [MeshFile]) -> Int {
     + options.core_volume.sum(core => core.cubic_units * 6_000_000_000_000_000_000)
 }
 
+spec fn overfills_crucible(options: Options, steps: Steps) -> Bool {
+  options.crucible is some(capacity)
+    and not crucible.holds(capacity, steps.charge_thousandths.value(), options.weight_units)
+}
+
 // A report is printed only for the job on the command line, once all of its files have been read.
 // Its cores leave some of the model, and its charge is the least that fills everything.
-claim before print_report(_, _, job, _) {
+claim before print_report(_, _, job, _, _) {
   any cli.read<Options>(_, _, _, _, _) returned options {
     any read_meshes(files) returned meshes {
       identical(files, [options.model] + options.core) and is_as_asked(job, options, meshes)
@@ -78,7 +88,7 @@ claim before print_report(_, _, job, _) {
   }
 }
 
-claim before print_report(_, _, job, steps) {
+claim before print_report(_, _, job, steps, _) {
   core_specks(job) < job.model.value()
     and fills_everything(job, steps.charge_thousandths.value())
     and not fills_everything(job, steps.charge_thousandths.value() - 1)
@@ -86,7 +96,7 @@ claim before print_report(_, _, job, steps) {
 
 // Nor is one printed until all the meshes have been searched for misplaced volume, and no more than
 // a thousandth of the casting was found.
-claim before print_report(_, _, job, _) {
+claim before print_report(_, _, job, _, _) {
   any read_meshes(_) returned meshes {
     any probe.find_faults(searched) returned faults {
       searched == meshes and 1000 * misplaced_specks(faults) <= job.model.value() - core_specks(job)
@@ -149,15 +159,20 @@ fn read_meshes(files: [cli.File]) -> List<MeshFile> {
 }
 
 fn run(options: Options) {
-  // Once the meshes are read, only two things can keep the report from being printed: cores that
-  // are too large, and finding that more than a thousandth of the casting is misplaced.
+  // Once the meshes are read, only three things can keep the report from being printed: cores that
+  // are too large, finding that more than a thousandth of the casting is misplaced, and a charge
+  // that's more than the crucible holds.
   claim read_meshes called
   claim after read_meshes(_) returned meshes {
     if meshes.first() is some(wax) and cores_asked_for(options, meshes) < wax.solid.volume.value() {
       casting = wax.solid.volume.value() - cores_asked_for(options, meshes)
-      print_report called or any probe.find_faults(searched) returned faults {
-        searched == meshes and 1000 * misplaced_specks(faults) > casting
-      }
+      print_report called
+        or any probe.find_faults(searched) returned faults {
+          searched == meshes and 1000 * misplaced_specks(faults) > casting
+        }
+        or any charge.work_out(job) returned steps {
+          is_as_asked(job, options, meshes) and overfills_crucible(options, steps)
+        }
     }
   }
 
@@ -199,17 +214,27 @@ fn run(options: Options) {
     )
   }
 
-  print_report(model, cores, job, steps)
+  print_report(model, cores, job, steps, check_crucible(job, steps, options.crucible))
 }
 
-fn print_report(model: MeshFile, cores: [Core], job: Job, steps: Steps) {
+fn check_crucible(job: Job, steps: Steps, given: Capacity?) -> Crucible? {
+  capacity = try given
+  pot = Crucible { capacity, room: crucible.room_for(job, steps, capacity) }
+  if pot.room.compare(Integer.from_int(job.copies)) < 0 {
+    fail failure(exit_refused, report.too_heavy(job, steps, pot))
+  }
+
+  pot
+}
+
+fn print_report(model: MeshFile, cores: [Core], job: Job, steps: Steps, pot: Crucible?) {
   proved require steps.charge_thousandths.value() >= 0
   claim if succeeds {
     io.printed() is some(output)
       and output.contains(report.charge_line(steps.charge_thousandths.value(), job.weight_unit))
   }
 
-  io.with_stdout(add => add(report.text(model, cores, job, steps))) catch e {
+  io.with_stdout(add => add(report.text(model, cores, job, steps, pot))) catch e {
     fail failure(exit_output_lost, "the output is incomplete: {e.text()}")
   }
 }

@@ -1,5 +1,4 @@
 // These tests run the real main on a simulated machine.
-import big { Integer }
 import server/scenarios { CommandResult, run_command, start_command, write_file }
 import ./geometry { Point, Triangle }
 import ./shapes { box, cube, inside_out, moved, point, ring, scrambled, stl_text, tube }
@@ -526,7 +525,7 @@ test "each copy has the cores and sprues, and they all share the runners and the
     with scenarios {
   with_tool(() => {
     write_pillar()
-    expect run_command("{six_pillars} {bronze}") == CommandResult {
+    expect run_command("{six_pillars} {bronze} --crucible 12kg") == CommandResult {
       stdout: """
         The model measures 40 x 40 x 100 mm.
 
@@ -547,6 +546,7 @@ test "each copy has the cores and sprues, and they all share the runners and the
         With melt loss  / (100% - 5%)                       7.407  kg
 
         Charge: 7.407 kg
+        Crucible: 12 kg, room for 13 copies
 
         """,
     }
@@ -560,6 +560,97 @@ test "cores and misplaced volume are judged on one casting, whatever the tree" w
     alone = run_job(cube(0, 100), [core])
     expect alone.exit_code == 1 and run_job(cube(0, 100), [core], tree) == alone
     expect not is_refused(run_job(cube(0, 100), [cube(10, 90), cube(5, 15)], tree))
+  })
+}
+
+test "a tree that doesn't fit is refused, with both weights and the room" with scenarios {
+  with_tool(() => {
+    write_pillar()
+
+    // The runners and the cup alone are too much for the last.
+    (kg, room) = each(("6.5", "4 copies"), ("4.5", "1 copy"), ("4", "0 copies"), ("1", "0 copies"))
+    expect run_command("{six_pillars} {bronze} --crucible {kg}kg") == refused(
+      1,
+      "the tree needs 7.407 kg, but the crucible holds {kg} kg, which is room for {room}",
+    )
+  })
+}
+
+// Before it's rounded up, this charge is 4204.003 g.
+test "it's the charge as printed that has to fit" with scenarios {
+  with_tool(() => {
+    core = box(Point { ..point(10, 10, 0), z: -1_000_000 }, point(90, 90, 90))
+    write_file("wax.stl", stl_text(cube(0, 100)))
+    write_file("core.stl", stl_text(core))
+    job = "wax.stl {bronze} --core core.stl"
+    expect run_command("{job} --sprue 1@120x10to10 --copies 1 --crucible 4205g") == CommandResult {
+      stdout: """
+        The model measures 100 x 100 x 100 mm.
+
+        Wax model       wax.stl, 12 triangles      1000.000  cm3
+        - Core          core.stl, 12 triangles      576.006  cm3
+        = Casting                                   423.994  cm3
+        + Sprue         120 mm long, 10 mm across     9.425  cm3
+        = To fill                                   433.418  cm3
+        With shrinkage  / (100% - 4.5%)             453.841  cm3
+        Weight to pour  x 8.8 g/cm3                   3.994  kg
+        With melt loss  / (100% - 5%)                 4.205  kg
+
+        Charge: 4.205 kg
+        Crucible: 4205 g, room for 1 copy
+        Warning: core.stl reaches outside the model; if the core really sticks out, the pour may be short.
+
+        """,
+    }
+
+    ran = run_command("{job} --sprue 120x10 --crucible {each("4204.9g", "4.2049999999kg")}")
+    expect ran.exit_code == 1 and ran.stdout == "" and ran.stderr.contains("room for 0 copies")
+  })
+}
+
+test "the crucible keeps its own unit" with scenarios {
+  with_tool(() => {
+    write_file("wax.stl", stl_text(box(point(0, 0, 0), Point { ..point(3, 2, 0), z: 250_000_000 })))
+    options = "--units in --density 0.318lb/in3 --shrinkage 4.5% --melt-loss 5% --weight-units lb"
+    tree = "--sprue 1x0.25to0.375 --copies 24 --runner 10x1 --crucible 10kg"
+    expect run_command("wax.stl {options} {tree}") == CommandResult {
+      stdout: """
+        The model measures 3 x 2 x 0.25 in.
+
+        Wax model       wax.stl, 12 triangles                1.500  in3
+        = Casting                                            1.500  in3
+        + Sprue         1 in long, 0.25 to 0.375 in across   0.078  in3
+        = Each copy                                          1.578  in3
+        All copies      x 24                                37.865  in3
+        + Runner        10 in long, 1 in across              7.854  in3
+        = To fill                                           45.719  in3
+        With shrinkage  / (100% - 4.5%)                     47.874  in3
+        Weight to pour  x 0.318 lb/in3                      15.224  lb
+        With melt loss  / (100% - 5%)                       16.026  lb
+
+        Charge: 16.026 lb
+        Crucible: 10 kg, room for 34 copies
+
+        """,
+    }
+  })
+}
+
+test "the room has no upper limit" with scenarios {
+  with_tool(() => {
+    options = "--units mm --density 8g/cm3 --shrinkage 0% --melt-loss 0% --crucible 1e27kg"
+    expect run_command("model.stl {options}").stdout
+      .ends_with("room for 125{"0".repeat(24)} copies\n")
+  })
+}
+
+test "every other error comes before the crucible's" with scenarios {
+  with_tool(() => {
+    write_file("low.stl", stl_text(box(point(10, 10, -1), point(90, 90, 90))))
+    core = each("low.stl", "model.stl", "leaky.stl", "missing.stl")
+    job = "model.stl {bronze} --core {core} --copies 1000 --cup 80x90to30"
+    without = run_command(job)
+    expect without.exit_code != 0 and run_command("{job} --crucible 1kg") == without
   })
 }
 
@@ -612,6 +703,9 @@ test "an option that's missing, repeated or wrong gives no charge" with scenario
       ("{bronze} --runner 0@90x15", "--runner"),
       ("{bronze} --cup 1@80x90to30", "--cup"),
       ("{bronze} --cup 80x90 --cup 80x90", "--cup"),
+      ("{bronze} --crucible 30", "--crucible"),
+      ("{bronze} --crucible -30kg", "--crucible"),
+      ("{bronze} --crucible 30kg --crucible 30kg", "--crucible"),
       ("{bronze} --core-volume -5", "--core-volume"),
     )
     ran = run_command("model.stl {options}")
@@ -673,7 +767,7 @@ fn Taper.option(self) -> Text {
   if @bottom is some(bottom) { "{cylinder}to{tenths(bottom)}" } else { cylinder }
 }
 
-fn run_order(order: Order) -> CommandResult {
+fn run_order(order: Order, extras: Str = "") -> CommandResult {
   write_file("wax.stl", stl_text(box(point(0, 0, 0), point(7, order.height, 101))))
   (amount, weight, per_cubic) = order.density
   var command = "wax.stl --units {order.length.word} --weight-units {order.weight.name}"
@@ -687,7 +781,7 @@ fn run_order(order: Order) -> CommandResult {
 
   for core in order.given_cores { command += " --core-volume {tenths(core)}" }
   for (count, taper) in order.sprues { command += " --sprue {count}@{taper.option()}" }
-  command += " --copies {order.copies}"
+  command += " --copies {order.copies} {extras}"
   if order.cup is some(cup) { command += " --cup {cup.option()}" }
   for (count, taper) in order.runners { command += " --runner {count}@{taper.option()}" }
 
@@ -724,14 +818,14 @@ fn Taper.space(self, count: Int) -> Ratio {
 }
 
 // What each row of the report should end with, and then the charge.
-fn figures_by_hand(order: Order) -> List<Text> {
+fn figures_by_hand(order: Order, copies: Int) -> List<Text> {
   wax = 7 * order.height * 101
   casting = Ratio(10 * (wax - order.meshed_cores.sum()) - order.given_cores.sum(), 10)
   sprues = order.sprues.map(((count, taper)) => taper.space(count))
   var one_copy = copy casting
   for sprue in sprues { one_copy = one_copy.plus(sprue) }
-  all_copies = one_copy.times(order.copies, 1)
-  copy_rows: List<Ratio> = if order.copies > 1 { [one_copy, all_copies] } else { [] }
+  all_copies = one_copy.times(copies, 1)
+  copy_rows: List<Ratio> = if copies > 1 { [one_copy, all_copies] } else { [] }
 
   var trunk = order.runners.map(((count, taper)) => taper.space(count))
   if order.cup is some(cup) { trunk.push(cup.space(1)) }
@@ -765,6 +859,38 @@ test "every figure of the report is the one worked by hand, in any units" (order
     ran = run_order(order)
     expect ran.exit_code == 0 and ran.stderr == ""
     rows = ran.stdout.lines()[1..].filter(line => not line.is_empty())
-    expect rows.map(row => row.words().list().last_items(2).join(" ")) == figures_by_hand(order)
+    expect rows.map(row => row.words().list().last_items(2).join(" "))
+      == figures_by_hand(order, order.copies)
+  })
+}
+
+// The least that a crucible can hold, in billionths of `unit`, and still take that many copies.
+fn tightest_crucible(order: Order, copies: Int, unit: Weight) -> Integer {
+  printed = figures_by_hand(order, copies).last()?.cut(' ').0 else panic("there's no charge")
+  thousandths = Integer.parse_decimal(printed.replace(".", "")) else panic("it isn't a number")
+  thousandths.mul_int(1_000_000 * order.weight.size)
+      .div_rounded(Integer.from_int(unit.size), :ceiling)
+    else panic("a unit is 0")
+}
+
+type Room = Int where 1 <= it <= 200
+
+// The crucible just takes some number of copies, or is a billionth of its unit too small for them.
+test "the room is exact, and a tree is refused just if it's over that, in any units" (
+  order: Order,
+  aim: Room,
+  unit: Weight,
+  is_short: Bool,
+) with scenarios {
+  capacity = tightest_crucible(order, aim, unit).sub_int(if is_short { 1 } else { 0 })
+  scenarios.run(main, autostart: false, () => {
+    ran = run_order(order, "--crucible {capacity}e-9{unit.name}")
+    fits = tightest_crucible(order, order.copies, unit).compare(capacity) <= 0
+    expect ran.exit_code == (if fits { 0 } else { 1 }) and (ran.stdout == "") == not fits
+
+    said = ran.stdout + ran.stderr
+    room = said.cut_text("room for ").1?.cut(' ').0.to_int() else panic("no room is given")
+    expect room == 0 or tightest_crucible(order, room, unit).compare(capacity) <= 0
+    expect tightest_crucible(order, room + 1, unit).compare(capacity) > 0
   })
 }

@@ -1,5 +1,5 @@
 // The units and amounts that a user supplies. Each amount is a count of billionths, and any
-// further digits are rounded the way that asks for more metal.
+// further digits are rounded the way that asks for more metal, or that leaves less room for it.
 import ./billionths
 
 pub table LengthUnit | symbol: Str | micrometres: Int {
@@ -36,6 +36,7 @@ pub data Allowance { percent: Int } where 0 <= percent < hundred_percent
 pub data Density { amount: Positive, weight: WeightUnit, per_cubic: LengthUnit }
 pub data CoreVolume { cubic_units: Positive }
 pub data Copies { count: Count }
+pub data Capacity { amount: Positive, unit: WeightUnit }
 
 // A cut-off cone, with its diameters in the order given. It's a cylinder if they're equal.
 pub data Cone { length: Positive, first_diameter: Positive, second_diameter: Positive }
@@ -45,6 +46,16 @@ pub data Channel { count: Count, cone: Cone }
 
 fn read_positive(text: Str, rounding: Round) -> Positive? {
   Positive.of(try billionths.parse(text, rounding))
+}
+
+fn read_weight(text: Str, rounding: Round) -> (Positive, WeightUnit)? {
+  for unit in WeightUnit.all {
+    number = text.strip_suffix(unit.name) else continue
+    amount = read_positive(number.trim_end(), rounding) else continue
+    return (amount, unit)
+  }
+
+  none
 }
 
 fn read_count(text: Str) -> Count? { Count.of(try text.parse_digits(10)) }
@@ -78,13 +89,8 @@ pub Density is Shown, FromText {
   fn read(text: Str) -> Density? {
     (above, some(below)) = text.cut('/') else return none
     per_cubic = try LengthUnit.read(try below.strip_suffix("3"))
-    for weight in WeightUnit.all {
-      number = above.strip_suffix(weight.name) else continue
-      amount = read_positive(number.trim_end(), :ceiling) else continue
-      return Density { amount, weight, per_cubic }
-    }
-
-    none
+    (amount, weight) = try read_weight(above, :ceiling)
+    Density { amount, weight, per_cubic }
   }
 }
 
@@ -129,6 +135,16 @@ pub Copies is Shown, FromText {
 
   fn text(self) -> Text { "{@count}" }
   fn read(text: Str) -> Copies? { Copies { count: try read_count(text) } }
+}
+
+pub Capacity is Shown, FromText {
+  misfit = "has to be above 0 and have its unit, as in 30kg, 500g or 60lb"
+
+  fn text(self) -> Text { "{billionths.text(@amount)} {@unit.name}" }
+  fn read(text: Str) -> Capacity? {
+    (amount, unit) = try read_weight(text, :floor)
+    Capacity { amount, unit }
+  }
 }
 
 pub CoreVolume is Shown, FromText {

@@ -49,3 +49,11 @@ test "digits beyond the ninth place are rounded toward more metal" {
     == Cone { length: 1, first_diameter: 1, second_diameter: 1 }
   expect CoreVolume.read("1.9999999999")?.cubic_units == 1_999_999_999
 }
+
+test "a crucible's weight needs its unit, and loses any digits beyond the ninth place" {
+  expect Capacity.read("30kg") == Capacity { amount: 30_000_000_000, unit: :kg }
+  expect Capacity.read("500 g") == Capacity { amount: 500_000_000_000, unit: :g }
+  expect Capacity.read("1.9999999999lb") == Capacity { amount: 1_999_999_999, unit: :lb }
+  expect Capacity.read(each("30", "kg", "0kg", "-1kg", "9e-10kg", "30mg", "30KG", "30kg/m3"))
+    is none
+}

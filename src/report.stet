@@ -3,6 +3,7 @@ import big { Integer }
 import unicode
 import ./billionths
 import ./charge { Fraction, Job, Steps }
+import ./crucible { Crucible }
 import ./mesh { MeshFile }
 import ./probe { Cause, Fault }
 import ./quantities { Channel, CoreVolume, LengthUnit, WeightUnit }
@@ -34,7 +35,7 @@ pub spec fn charge_line(thousandths: Int, unit: WeightUnit) -> [u8] {
   "\nCharge: " + with_three_places(thousandths) + " " + unit.name + "\n"
 }
 
-pub fn text(model: MeshFile, cores: [Core], job: Job, steps: Steps) -> Text {
+pub fn text(model: MeshFile, cores: [Core], job: Job, steps: Steps, pot: Crucible?) -> Text {
   proved require steps.charge_thousandths.value() >= 0
   claim result.bytes.contains(charge_line(steps.charge_thousandths.value(), job.weight_unit))
 
@@ -70,6 +71,10 @@ pub fn text(model: MeshFile, cores: [Core], job: Job, steps: Steps) -> Text {
   var report = "The model measures {sides} {unit}.\n\n"
   report += unicode.format_table(rows, [:left, :left, :right, :left])
   report += "\nCharge: {to_melt} {weight_unit}\n"
+  if pot is some(given) {
+    report += "Crucible: {given.capacity}, {room_text(given.room)}\n"
+  }
+
   for warning in warnings(model, cores) { report += "Warning: {warning}.\n" }
   report
 }
@@ -128,6 +133,15 @@ fn describe(file: MeshFile) -> Text {
 pub fn cores_too_large(cores: Volume, job: Job) -> Text {
   taken = volume_text(cores, job.length_unit)
   "the cores ({taken}) would use up the whole model ({volume_text(job.model, job.length_unit)})"
+}
+
+pub fn too_heavy(job: Job, steps: Steps, pot: Crucible) -> Text {
+  "the tree needs {decimal(steps.charge_thousandths)} {job.weight_unit.name}, but the crucible "
+    + "holds {pot.capacity}, which is {room_text(pot.room)}"
+}
+
+fn room_text(room: Integer) -> Text {
+  if room.to_int() == 1 { "room for 1 copy" } else { "room for {room.decimal()} copies" }
 }
 
 // Gives the largest fault, and then each other that's over a tenth of the limit. That leaves out
