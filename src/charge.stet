@@ -42,6 +42,8 @@ const pi_scale: i128 = 1_000_000_000_000_000_000
 
 // A cut-off cone's volume, pi * length * (a^2 + ab + b^2) / 12, rounded up to a whole speck.
 spec fn cone_specks(cone: Cone) -> Int {
+  opaque
+
   claim result > 0
 
   (a, b) = (Int(cone.first_diameter), Int(cone.second_diameter))
@@ -87,38 +89,74 @@ pub spec fn shared_specks(job: Job) -> Int {
 }
 
 // The job's tree, if it had this many copies.
-spec fn tree_specks(job: Job, copies: Int) -> Int { copies * copy_specks(job) + shared_specks(job) }
+pub spec fn tree_specks(job: Job, copies: Int) -> Int {
+  copies * copy_specks(job) + shared_specks(job)
+}
 
 spec fn cubed(n: Int) -> Int { n * n * n }
 
 // Follows a charge forward through the foundry: some is lost in the melt, the rest shrinks, and
 // what remains has to weigh as much as solid metal that fills everything.
 pub spec fn fills_everything(job: Job, thousandths: Int) -> Bool {
-  thousandths * left_of_a_thousandth(job) >= solid_weight(job, tree_specks(job, job.copies))
+  thousandths * left_of_a_thousandth(job) >= tree_specks(job, job.copies) * solid_speck(job)
 }
 
-// The charge in thousandths, if the job's tree had this many copies.
-pub spec fn least_charge(job: Job, copies: Int) -> Int {
-  solid_weight(job, tree_specks(job, copies)).ceil_div(left_of_a_thousandth(job))
+// The least charge that fills so many specks, in thousandths.
+pub spec fn least_charge(job: Job, specks: Int) -> Int {
+  opaque
+
+  (specks * solid_speck(job)).ceil_div(left_of_a_thousandth(job))
+}
+
+// Every charge from the least upward fills that volume, and no other does.
+proof fn fills_from_least_charge(job: Job, specks: Int, thousandths: Int) {
+  claim (least_charge(job, specks) <= thousandths)
+    == (thousandths * left_of_a_thousandth(job) >= specks * solid_speck(job))
+}
+
+pub proof fn more_never_takes_less(job: Job, specks: Int, more: Int) {
+  claim if specks <= more { least_charge(job, specks) <= least_charge(job, more) }
+
+  fills_from_least_charge(job, specks, least_charge(job, more))
+  fills_from_least_charge(job, more, least_charge(job, more))
 }
 
 // These two weights are in micrograms, and each is multiplied by the other's divisors.
 spec fn left_of_a_thousandth(job: Job) -> Int {
+  opaque
+
+  claim result > 0
+
   whole = 100_000_000_000
   kept = (whole - job.melt_loss.percent) * (whole - job.shrinkage.percent)
   other_divisors =
     6 * cubed(1_000_000_000) * 1_000_000_000 * cubed(job.density.per_cubic.micrometres)
+  prove kept > 0
+  prove other_divisors > 0
   job.weight_unit.micrograms * kept * other_divisors
 }
 
-spec fn solid_weight(job: Job, specks: Int) -> Int {
+spec fn solid_speck(job: Job) -> Int {
+  opaque
+
+  claim result > 0
+
   density = Int(job.density.amount) * job.density.weight.micrograms
   other_divisors = 1000 * 100_000_000_000 * 100_000_000_000
-  specks * cubed(job.length_unit.micrometres) * density * other_divisors
+  cubed(job.length_unit.micrometres) * density * other_divisors
+}
+
+// The steps that a crucible's room is worked from are this job's.
+pub spec fn is_worked_out(job: Job, steps: Steps) -> Bool {
+  steps.charge_thousandths.value() == least_charge(job, tree_specks(job, job.copies))
+    and steps.each_copy.value() == copy_specks(job)
+    and steps.each_copy.value() > 0
+    and steps.shared_channels.value() == shared_specks(job)
 }
 
 pub fn work_out(job: Job) -> Steps {
   claim fails == (core_specks(job) >= job.model.value())
+  claim if succeeds { is_worked_out(job, result) }
 
   // The pour is never short, and it would be with a thousandth less.
   claim if succeeds { fills_everything(job, result.charge_thousandths.value()) }
@@ -137,14 +175,14 @@ pub fn work_out(job: Job) -> Steps {
   all_copies = each_copy.mul_int(job.copies)
   shared_channels = shared_volume(job)
   to_fill = all_copies.add(shared_channels)
-  before_cooling = Fraction.whole(to_fill).before_losing(job.shrinkage)
-  to_pour = weigh(before_cooling, job)
-  charge = to_pour.before_losing(job.melt_loss)
+  prove each_copy.value() == copy_specks(job)
   prove to_fill.value() == tree_specks(job, job.copies)
   prove to_fill.value() > 0
-  prove charge.numerator.value() * 1000 == solid_weight(job, to_fill.value())
-  prove charge.denominator.value() == left_of_a_thousandth(job)
-  prove charge.numerator.value() > 0
+  Metal { before_cooling, to_pour, to_melt } = metal_for(to_fill, job)
+  prove to_melt.numerator.value() > 0
+  charge_thousandths = to_melt.thousandths(:ceiling)
+  proof fills_from_least_charge(job, to_fill.value(), charge_thousandths.value())
+  proof fills_from_least_charge(job, to_fill.value(), charge_thousandths.value() - 1)
   Steps {
     casting,
     each_copy,
@@ -153,18 +191,37 @@ pub fn work_out(job: Job) -> Steps {
     to_fill,
     before_cooling,
     to_pour,
-    charge_thousandths: charge.thousandths(:ceiling),
+    charge_thousandths,
   }
+}
+
+data Metal { before_cooling: Fraction, to_pour: Fraction, to_melt: Fraction }
+
+fn metal_for(to_fill: Volume, job: Job) -> Metal {
+  claim result.to_melt.numerator.value() * 1000 == to_fill.value() * solid_speck(job)
+  claim result.to_melt.denominator.value() == left_of_a_thousandth(job)
+
+  before_cooling = Fraction.whole(to_fill).before_losing(job.shrinkage)
+  to_pour = weigh(before_cooling, job)
+  Metal { before_cooling, to_pour, to_melt: to_pour.before_losing(job.melt_loss) }
 }
 
 // Works the other way, from a charge to the most specks that it fills.
 pub fn most_filled_by(job: Job, thousandths: Integer) -> Integer {
-  hot_speck = Fraction.whole(Integer.from_int(1)).before_losing(job.shrinkage)
-  per_speck = weigh(hot_speck, job).before_losing(job.melt_loss)
-  Fraction {
+  claim least_charge(job, result.value()) <= thousandths.value()
+  claim least_charge(job, result.value() + 1) > thousandths.value()
+
+  per_speck = metal_for(Integer.from_int(1), job).to_melt
+  most = Fraction {
     numerator: thousandths.mul(per_speck.denominator),
     denominator: per_speck.numerator.mul_int(1000),
   }.rounded(:floor)
+
+  spec left = thousandths.value() * left_of_a_thousandth(job)
+  prove most.value() * solid_speck(job) <= left < (most.value() + 1) * solid_speck(job)
+  proof fills_from_least_charge(job, most.value(), thousandths.value())
+  proof fills_from_least_charge(job, most.value() + 1, thousandths.value())
+  most
 }
 
 fn shared_volume(job: Job) -> Volume {

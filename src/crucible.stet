@@ -1,7 +1,7 @@
 // Works out how many copies a crucible has room for.
 import big { Integer }
 import ./billionths
-import ./charge { Fraction, Job, Steps, copy_specks, least_charge, shared_specks }
+import ./charge { Fraction, Job, Steps, is_worked_out, least_charge, tree_specks }
 import ./quantities { Capacity, WeightUnit }
 
 pub data Crucible { capacity: Capacity, room: Integer }
@@ -12,7 +12,7 @@ pub spec fn holds(capacity: Capacity, thousandths: Int, unit: WeightUnit) -> Boo
 }
 
 spec fn would_fit(job: Job, copies: Int, capacity: Capacity) -> Bool {
-  holds(capacity, least_charge(job, copies), job.weight_unit)
+  holds(capacity, least_charge(job, tree_specks(job, copies)), job.weight_unit)
 }
 
 // That many copies would fit, unless it's 0, and one more wouldn't.
@@ -24,15 +24,34 @@ pub spec fn is_exact_room(job: Job, room: Int, capacity: Capacity) -> Bool {
 
 // The most copies that would fit with the job's runners and cup.
 pub fn room_for(job: Job, steps: Steps, capacity: Capacity) -> Integer {
-  proved require steps.each_copy.value() == copy_specks(job) and copy_specks(job) > 0
-  proved require steps.shared_channels.value() == shared_specks(job)
+  proved require is_worked_out(job, steps)
   claim is_exact_room(job, result.value(), capacity)
   claim (job.copies <= result.value()) == would_fit(job, job.copies, capacity)
 
-  fillable = charge.most_filled_by(job, largest_charge(capacity, job.weight_unit))
+  largest = largest_charge(capacity, job.weight_unit)
+  fillable = charge.most_filled_by(job, largest)
   for_copies = fillable.sub(steps.shared_channels)
-  if for_copies.sign() < 0 { return Integer.from_int(0) }
-  Fraction { numerator: for_copies, denominator: steps.each_copy }.rounded(:floor)
+  room = if for_copies.sign() < 0 {
+    Integer.from_int(0)
+  } else {
+    Fraction { numerator: for_copies, denominator: steps.each_copy }.rounded(:floor)
+  }
+
+  proof fits_by_volume(job, room.value(), capacity, largest.value(), fillable.value())
+  proof fits_by_volume(job, room.value() + 1, capacity, largest.value(), fillable.value())
+  proof fits_by_volume(job, job.copies, capacity, largest.value(), fillable.value())
+  room
+}
+
+// A tree fits just if it's no larger than what the crucible's largest charge fills.
+proof fn fits_by_volume(job: Job, copies: Int, capacity: Capacity, largest: Int, fillable: Int) {
+  require holds(capacity, largest, job.weight_unit)
+  require not holds(capacity, largest + 1, job.weight_unit)
+  require least_charge(job, fillable) <= largest < least_charge(job, fillable + 1)
+  claim would_fit(job, copies, capacity) == (tree_specks(job, copies) <= fillable)
+
+  charge.more_never_takes_less(job, tree_specks(job, copies), fillable)
+  charge.more_never_takes_less(job, fillable + 1, tree_specks(job, copies))
 }
 
 // A charge is printed in whole thousandths, so any part of one that the crucible holds is no use.

@@ -4,7 +4,7 @@ import cli
 import io
 import printf
 import ./charge { Job, Steps, core_specks, fills_everything }
-import ./crucible { Crucible }
+import ./crucible { Crucible, is_exact_room }
 import ./mesh { MeshFile }
 import ./probe { misplaced_specks }
 import ./quantities {
@@ -103,6 +103,21 @@ claim before print_report(_, _, job, _, _) {
     }
   }
 }
+
+// No report gives a charge that's more than the crucible holds, and the room that it gives is
+// exact.
+claim before print_report(_, _, _, steps, pot) {
+  any cli.read<Options>(_, _, _, _, _) returned options {
+    not overfills_crucible(options, steps) and pot?.capacity == options.crucible
+  }
+}
+
+claim before print_report(_, _, job, _, pot) {
+  if pot is some(given) { is_exact_room(job, given.room.value(), given.capacity) }
+}
+
+// So is the room that a refusal gives.
+claim before report.too_heavy(job, _, pot) { is_exact_room(job, pot.room.value(), pot.capacity) }
 
 // Nothing else goes to standard output, apart from the help.
 claim never uses Stdout except [print_report, cli.read, cli.report]
@@ -218,6 +233,8 @@ fn run(options: Options) {
 }
 
 fn check_crucible(job: Job, steps: Steps, given: Capacity?) -> Crucible? {
+  proved require charge.is_worked_out(job, steps)
+
   capacity = try given
   pot = Crucible { capacity, room: crucible.room_for(job, steps, capacity) }
   if pot.room.compare(Integer.from_int(job.copies)) < 0 {
@@ -232,6 +249,10 @@ fn print_report(model: MeshFile, cores: [Core], job: Job, steps: Steps, pot: Cru
   claim if succeeds {
     io.printed() is some(output)
       and output.contains(report.charge_line(steps.charge_thousandths.value(), job.weight_unit))
+  }
+
+  claim if succeeds and pot is some(given) {
+    io.printed() is some(output) and output.contains(report.room_words(given.room.value()))
   }
 
   io.with_stdout(add => add(report.text(model, cores, job, steps, pot))) catch e {

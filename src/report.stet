@@ -35,9 +35,13 @@ pub spec fn charge_line(thousandths: Int, unit: WeightUnit) -> [u8] {
   "\nCharge: " + with_three_places(thousandths) + " " + unit.name + "\n"
 }
 
+// How a report or a refusal gives the room, up to the word for copies.
+pub spec fn room_words(room: Int) -> [u8] { "room for " + signed_decimal(room) + " " }
+
 pub fn text(model: MeshFile, cores: [Core], job: Job, steps: Steps, pot: Crucible?) -> Text {
   proved require steps.charge_thousandths.value() >= 0
   claim result.bytes.contains(charge_line(steps.charge_thousandths.value(), job.weight_unit))
+  claim if pot is some(given) { result.bytes.contains(room_words(given.room.value())) }
 
   unit = job.length_unit
   var rows: List<List<Text>> = [volume_row("Wax model", describe(model), job.model, unit)]
@@ -136,12 +140,15 @@ pub fn cores_too_large(cores: Volume, job: Job) -> Text {
 }
 
 pub fn too_heavy(job: Job, steps: Steps, pot: Crucible) -> Text {
+  claim result.bytes.contains(room_words(pot.room.value()))
+
   "the tree needs {decimal(steps.charge_thousandths)} {job.weight_unit.name}, but the crucible "
     + "holds {pot.capacity}, which is {room_text(pot.room)}"
 }
 
 fn room_text(room: Integer) -> Text {
-  if room.to_int() == 1 { "room for 1 copy" } else { "room for {room.decimal()} copies" }
+  noun = if room.to_int() == 1 { "copy" } else { "copies" }
+  "room for {room.decimal()} {noun}"
 }
 
 // Gives the largest fault, and then each other that's over a tenth of the limit. That leaves out
