@@ -52,9 +52,15 @@ spec fn cone_specks(cone: Cone) -> Int {
 }
 
 spec fn channel_specks(channel: Channel) -> Int {
+  opaque
+
   claim result > 0
 
   channel.count * cone_specks(channel.cone)
+}
+
+spec fn total_specks(channels: [Channel]) -> Int {
+  channels.sum(channel => channel_specks(channel))
 }
 
 // Pi times 10^18 lies between this and one more. These digits are from a handbook, and are kept
@@ -80,12 +86,12 @@ pub proof fn channel_holds_its_cone(cone: Cone) {
 pub spec fn core_specks(job: Job) -> Int { job.cores.sum(core => core.value()) }
 
 pub spec fn copy_specks(job: Job) -> Int {
-  job.model.value() - core_specks(job) + job.sprues.sum(sprue => channel_specks(sprue))
+  job.model.value() - core_specks(job) + total_specks(job.sprues)
 }
 
 pub spec fn shared_specks(job: Job) -> Int {
   cup = if job.cup is some(cone) { cone_specks(cone) } else { 0 }
-  job.runners.sum(runner => channel_specks(runner)) + cup
+  total_specks(job.runners) + cup
 }
 
 // The job's tree, if it had this many copies.
@@ -171,7 +177,7 @@ pub fn work_out(job: Job) -> Steps {
   if cores.compare(job.model) >= 0 { fail CoresTooLarge { cores } }
 
   casting = job.model.sub(cores)
-  each_copy = casting.add(volume.total(job.sprues.map(channel_volume)))
+  each_copy = casting.add(total_volume(job.sprues))
   all_copies = each_copy.mul_int(job.copies)
   shared_channels = shared_volume(job)
   to_fill = all_copies.add(shared_channels)
@@ -227,8 +233,14 @@ pub fn most_filled_by(job: Job, thousandths: Integer) -> Integer {
 fn shared_volume(job: Job) -> Volume {
   claim result.value() == shared_specks(job)
 
-  runners = volume.total(job.runners.map(channel_volume))
+  runners = total_volume(job.runners)
   if job.cup is some(cup) { runners.add(cone_volume(cup)) } else { runners }
+}
+
+fn total_volume(channels: [Channel]) -> Volume {
+  claim result.value() == total_specks(channels)
+
+  volume.total(channels.map(channel_volume))
 }
 
 pub fn channel_volume(channel: Channel) -> Volume {
