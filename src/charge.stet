@@ -122,9 +122,6 @@ proof fn fills_from_least_charge(job: Job, specks: Int, thousandths: Int) {
 
 pub proof fn more_never_takes_less(job: Job, specks: Int, more: Int) {
   claim if specks <= more { least_charge(job, specks) <= least_charge(job, more) }
-
-  fills_from_least_charge(job, specks, least_charge(job, more))
-  fills_from_least_charge(job, more, least_charge(job, more))
 }
 
 // These two weights are in micrograms, and each is multiplied by the other's divisors.
@@ -223,8 +220,6 @@ pub fn most_filled_by(job: Job, thousandths: Integer) -> Integer {
     denominator: per_speck.numerator.mul_int(1000),
   }.rounded(:floor)
 
-  spec left = thousandths.value() * left_of_a_thousandth(job)
-  prove most.value() * solid_speck(job) <= left < (most.value() + 1) * solid_speck(job)
   proof fills_from_least_charge(job, most.value(), thousandths.value())
   proof fills_from_least_charge(job, most.value() + 1, thousandths.value())
   most

@@ -50,6 +50,7 @@ proof fn fits_by_volume(job: Job, copies: Int, capacity: Capacity, largest: Int,
   require least_charge(job, fillable) <= largest < least_charge(job, fillable + 1)
   claim would_fit(job, copies, capacity) == (tree_specks(job, copies) <= fillable)
 
+  // A tree that's within `fillable` needs at most `largest`, and any other needs more.
   charge.more_never_takes_less(job, tree_specks(job, copies), fillable)
   charge.more_never_takes_less(job, fillable + 1, tree_specks(job, copies))
 }
