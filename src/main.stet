@@ -116,8 +116,14 @@ claim before print_report(_, _, job, _, pot) {
   if pot is some(given) { is_exact_room(job, given.room.value(), given.capacity) }
 }
 
-// So is the room that a refusal gives.
-claim before report.too_heavy(job, _, pot) { is_exact_room(job, pot.room.value(), pot.capacity) }
+// So is the room that a refusal gives, for the job and the crucible on the command line.
+claim before report.too_heavy(job, _, pot) {
+  is_exact_room(job, pot.room.value(), pot.capacity)
+    and any cli.read<Options>(_, _, _, _, _) returned options {
+      options.crucible == pot.capacity
+        and any read_meshes(_) returned meshes { is_as_asked(job, options, meshes) }
+    }
+}
 
 // Nothing else goes to standard output, apart from the help.
 claim never uses Stdout except [print_report, cli.read, cli.report]
