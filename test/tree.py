@@ -1,0 +1,41 @@
+#!/usr/bin/env python3
+"""Runs the built program on the largest trees and the largest room that the options allow."""
+import math
+import os
+import subprocess
+from fractions import Fraction
+
+PI = Fraction("3.141592653589793239")
+CHANNELS = 2000
+
+
+def run(side, options):
+    """Runs a job on the corner of a cube, whose volume is side^3 / 6."""
+    o, x, y, z = "0 0 0", f"{side} 0 0", f"0 {side} 0", f"0 0 {side}"
+    facet = "facet normal 0 0 0\nouter loop\nvertex %s\nvertex %s\nvertex %s\nendloop\nendfacet\n"
+    faces = [(o, y, x), (o, x, z), (o, z, y), (x, y, z)]
+    with open("wax.stl", "w") as file:
+        file.write("solid\n" + "".join(facet % face for face in faces) + "endsolid\n")
+    allowances = "--shrinkage 0% --melt-loss 50%"
+    command = [os.environ["PROGRAM"], *f"wax.stl --copies 1000 {allowances} {options}".split()]
+    return subprocess.run(command, capture_output=True, text=True)
+
+
+# Every size and count is at its limit. A cubic metre of this metal weighs 10^36 kg.
+cone = "1e27x1e27to5e26"
+heaviest = f"--units m --density 1e27kg/mm3 --cup {cone}"
+heaviest += f" --sprue 1000@{cone} --runner 1000@{cone}" * CHANNELS
+cone_volume = PI * 10**81 * Fraction(7, 4) / 12
+to_fill = 1000 * Fraction(10**27, 6) + (1001 * 1000 * CHANNELS + 1) * cone_volume
+charge = "%d.%03d kg" % divmod(math.ceil(to_fill * 10**36 * 2 * 1000), 1000)
+
+ran = run("1e9", heaviest)
+assert ran.returncode == 0 and ran.stdout.endswith(f"Charge: {charge}\n"), ran.stderr
+
+ran = run("1e9", heaviest + " --crucible 1e27kg")
+assert ran.returncode == 1 and ran.stdout == "", ran.stderr
+assert charge in ran.stderr and "room for 0 copies" in ran.stderr, ran.stderr
+
+# The smallest model has 10^-27 / 6 mm3, and each mm3 of the lightest metal weighs 10^-21 kg.
+ran = run("1e-9", "--units mm --density 1e-9g/m3 --crucible 1e27kg")
+assert ran.stdout.endswith(f"room for {3 * 10**75} copies\n"), ran.stdout + ran.stderr
