@@ -1,9 +1,10 @@
 # Wax Model Charge Calculator
 
 Works out how much bronze to melt for a wax model, from its mesh in text STL. It subtracts cores,
-adds sprues, allows for shrinkage and melt loss, and shows each step. A mesh that isn't watertight
-is refused, with the ends and the line numbers of every bad edge. So is a job that takes away wax
-which isn't there, with the files at fault.
+adds sprues, copies, runners and a cup, allows for shrinkage and melt loss, and shows each step. A
+mesh that isn't watertight is refused, with the ends and the line numbers of every bad edge. So is a
+job that takes away wax which isn't there, with the files at fault, and a tree that's too much for
+the crucible.
 
 ## Running it
 
@@ -29,14 +30,22 @@ That prints:
 
 | Option | Meaning |
 |-|-|
-| `--units` | Required. `mm`, `cm`, `m` or `in`, for every mesh, core and sprue |
+| `--units` | Required. `mm`, `cm`, `m` or `in`, for every mesh, core and channel |
 | `--density` | Required. Of the solid alloy, with its unit: `8.8g/cm3`, `8800kg/m3`, `0.318lb/in3` |
 | `--shrinkage` | Required, with its `%`. The share of its **volume** that the metal loses as it cools. A linear 1.5% is about 4.5% |
 | `--melt-loss` | Required, with its `%`. The share of the charge that's lost in melting |
 | `--core FILE` | A core's mesh, in its place in the model's coordinates. Repeat it for more |
 | `--core-volume N` | A core's volume, in cubic `--units`, which is taken on trust. Repeat it for more |
-| `--sprue LENGTHxDIAMETER` | A round feed channel. Repeat it for more |
+| `--sprue SIZE` | A round channel that feeds one copy. Repeat it for more |
+| `--copies COUNT` | 1 by default. Each copy has all the cores, core volumes and sprues |
+| `--runner SIZE` | A round channel that the copies share, so it isn't multiplied by them. Repeat it for more |
+| `--cup SIZE` | The pouring cup, which is also shared. It takes no count |
+| `--crucible WEIGHT` | The most you can melt, with its unit, whatever `--weight-units` says: `30kg`, `500g`, `60lb` |
 | `--weight-units` | `kg` (the default), `g` or `lb`. The charge is rounded up to three places |
+
+A size is `[COUNT@]LENGTHxDIAMETER[toDIAMETER]`, as in `120x10`, `120x14to10` or `4@80x6`. Two
+diameters, in either order, make a cut-off cone of pi x length x (a² + ab + b²) / 12. Lengths and
+diameters are above 0, and a count is a whole number in digits, from 1 to 1000.
 
 Two vertices match if their coordinates are the same when rounded to nine decimal places.
 
@@ -51,13 +60,49 @@ million small triangles take 5 to 7 s and 750 MB. A hollow mesh of long, thin on
 tilted drum of 32,000 takes 4 s, and twice as many take four times as long. The same goes for 100
 broad cores whose bounding boxes all meet.
 
+## A whole tree
+
+    tmp/main examples/pyramid.stl --units mm --density 8.8g/cm3 --shrinkage 4.5% --melt-loss 5% \
+      --core examples/core.stl --sprue 120x14to10 --sprue 4@80x6 --copies 4 \
+      --runner 200x25to18 --runner 2@90x15 --cup 80x90to30 --crucible 20kg
+
+That prints:
+
+    The model measures 120 x 120 x 150 mm.
+
+    Wax model       examples/pyramid.stl, 6 triangles   720.000  cm3
+    - Core          examples/core.stl, 6 triangles      416.667  cm3
+    = Casting                                           303.333  cm3
+    + Sprue         120 mm long, 14 to 10 mm across      13.697  cm3
+    + Sprue         4, each 80 mm long, 6 mm across       9.048  cm3
+    = Each copy                                         326.078  cm3
+    All copies      x 4                                1304.314  cm3
+    + Runner        200 mm long, 25 to 18 mm across      73.251  cm3
+    + Runner        2, each 90 mm long, 15 mm across     31.809  cm3
+    + Cup           80 mm long, 90 to 30 mm across      245.044  cm3
+    = To fill                                          1654.418  cm3
+    With shrinkage  / (100% - 4.5%)                    1732.375  cm3
+    Weight to pour  x 8.8 g/cm3                          15.245  kg
+    With melt loss  / (100% - 5%)                        16.048  kg
+
+    Charge: 16.048 kg
+    Crucible: 20 kg, room for 5 copies
+
+Shrinkage and melt loss apply to everything, and the charge is rounded up once, for the whole tree.
+
+A tree fits if its charge, as printed, weighs no more than the crucible holds. The room is the most
+copies that would fit with the same runners and cup, even above 1000, or 0 if not even one does. With
+`--crucible 10kg`, this tree gets no report, exit code 1 and this error. Any other error comes first.
+
+    waxcharge: the tree needs 16.048 kg, but the crucible holds 10 kg, which is room for 2 copies
+
 ## Misplaced volume
 
 Volume is misplaced when it's subtracted where there's no wax left to take: a core outside the wax
 or in its hollow, a core overlapping itself or another, or a part of the model that's inside out.
-It's added up over the whole job. If it's more than a thousandth of the casting (the model less all
-its cores), the job is refused, with the largest faults and their files. Cores that lie flush with
-the wax, or only touch each other, are accepted.
+It's added up over one casting (the model less all its cores), whatever the tree. If it's more than a
+thousandth of that, the job is refused, with the largest faults and their files. Cores that lie flush
+with the wax, or only touch each other, are accepted.
 
 **How short an accepted job may pour.** Misplaced cores can leave it short by a thousandth of the
 casting. A part of the model that's inside out is subtracted when it should be added, so that can
@@ -81,8 +126,8 @@ These hold for the numbers as they were read, to nine places, in any run that do
 
 **The charge**
 
-- What's left of the printed charge after melt loss and shrinkage fills the casting and every sprue,
-  and a thousandth of a unit less wouldn't. The charge is never zero.
+- What's left of the printed charge after melt loss and shrinkage fills every copy, sprue and runner
+  and the cup, and a thousandth of a unit less wouldn't. The charge is never zero.
 - **That proof takes every core to lie wholly inside the model and clear of the others,** since its
   casting is just the model's volume less all the cores'. Only the estimate of misplaced volume
   enforces that, within the limits above.
@@ -91,10 +136,17 @@ These hold for the numbers as they were read, to nine places, in any run that do
 - No report is printed if an option or any file is refused, or if the cores add up to the model or
   more. Nor is one printed unless all the meshes were searched, and the faults that were found add
   up to no more than a thousandth of the casting. Finding them is only tested.
-- Once the meshes are measured, those cores and those faults are the only reasons to refuse a job.
+- Once the meshes are measured, those cores, those faults and a charge that's more than the crucible
+  holds are the only reasons to refuse a job.
 - A job exits with 0 only if its report was written, and with 3 if writing it gave an error.
-- The units have their defined sizes. Each sprue's volume is rounded up, with pi as
-  3.141592653589793239, and "a thousandth less" is judged by that volume.
+- The units have their defined sizes. Each channel's volume is rounded up, with pi as
+  3.141592653589793239, and "a thousandth less" and the room are judged by that volume.
+
+**The crucible**
+
+- No report gives a charge that weighs more than the crucible holds.
+- The room is exact: that many copies would fit, unless it's 0, and one more wouldn't. That's the
+  figure after "room for", in the report and in the text of the refusal.
 
 **The meshes**
 
@@ -115,6 +167,8 @@ These hold for the numbers as they were read, to nine places, in any run that do
 - Reading STL files, numbers and options: that good ones are read whole, and bad ones are refused.
 - The report's rows above the charge, which are compared with exact fractions in all the units, and
   its counts.
+- The weights that are shown in the `Crucible:` line and in the crucible's refusal, that the refusal
+  reaches standard error, and that every other error comes before it.
 - The estimate of misplaced volume, that it counts no subtraction twice, and which files it blames.
   It's tried on drawn cores, folds and slivers in many poses, on both sides of the limit.
 - The warnings.
