@@ -6,8 +6,9 @@ None.
 ## Rules that must always hold
 1. The metal that's left after melt loss and shrinkage fills every copy, sprue and runner, and the
    cup. No channel is ever taken as smaller than it truly is.
-2. I'm never told to melt more than that takes, apart from rounding up the last digit. That's done
-   once, for the whole tree.
+2. I'm never told to melt more than that takes, apart from rounding up the last digit. With a scale's
+   step, the charge is instead the least whole number of steps that fills everything. Either is
+   done once, for the whole tree.
 3. A mesh is measured only if each edge joins exactly two triangles that face the same way.
    Otherwise I'm shown every bad edge, and no good one.
 4. Cores that use up the whole model are an error, however large the rest of the tree is.
@@ -21,11 +22,13 @@ None.
 8. Once the meshes are measured, rules 4, 7 and 10 are the only reasons to refuse a job.
 9. The casting is the model less all its cores, each one whole. What's found to be misplaced never
    changes the charge of a job that's accepted.
-10. No report gives a charge that, as printed, weighs more than my crucible holds.
-11. The room is exact: that many copies would fit with the same runners and cup (unless it's 0), and
-    one more wouldn't.
+10. No report gives a charge that, as printed, weighs more than my crucible holds. With a step,
+    that's the rounded charge.
+11. The room is exact: that many copies would fit with the same runners, cup and step (unless it's
+    0), and one more wouldn't.
 12. Two cores may overlap where two pieces of the model do. That wax is counted twice, so it's there
     for both, and nothing is misplaced.
+13. A job without a step gets the same answer as if there were no such option.
 
 ## Other rules
 - Shrinkage is by volume, so the volume of the whole tree is divided by `1 - shrinkage`.
@@ -49,13 +52,16 @@ None.
   comes last of all.
 - Rule 7's refusal gives the largest fault first, and then each other that's over a ten-thousandth of
   the casting. Cores that overlap outside the wax are each reported as outside it.
-- Rule 10's refusal gives the weight needed in `--weight-units`, and the crucible's in its own unit.
+- Rule 10's refusal gives the weight needed in `--weight-units`, rounded up to any step, and the
+  crucible's in its own unit.
 - A warning doesn't change the charge or the exit code. There's one for a mesh of several pieces,
   and one for a core whose bounding box leaves the model's.
 - Every mesh is checked, even after one has been refused.
 - A coordinate may be up to a billion units from zero, and any other number up to 10^27.
 - An option's digits beyond the ninth place are rounded the way that asks for more metal. A
-  crucible's are dropped, so one that's under a billionth of its unit is refused as 0.
+  crucible's are dropped, so one that's under a billionth of its unit is refused as 0. A step
+  is never rounded: any digit but 0 after its third place, however far down, gets it refused.
+- A step is written like any other number, so `5e-2` is good. It takes no unit.
 - Densities, core volumes and a channel's sizes are above 0. Allowances are from 0% to under 100%.
 - A count may have leading zeros, but no sign, point or exponent. The cup refuses even `1@`.
 - A counted channel takes exactly as much metal as that many given one by one.
