@@ -1,5 +1,6 @@
 // The units and amounts that a user supplies. Each amount is a count of billionths, and any
 // further digits are rounded the way that asks for more metal, or that leaves less room for it.
+// Only a scale's step is a count of thousandths, and is never rounded.
 import ./billionths
 
 pub table LengthUnit | symbol: Str | micrometres: Int {
@@ -37,6 +38,7 @@ pub data Density { amount: Positive, weight: WeightUnit, per_cubic: LengthUnit }
 pub data CoreVolume { cubic_units: Positive }
 pub data Copies { count: Count }
 pub data Capacity { amount: Positive, unit: WeightUnit }
+pub data ScaleStep { thousandths: Positive }
 
 // A cut-off cone, with its diameters in the order given. It's a cylinder if they're equal.
 pub data Cone { length: Positive, first_diameter: Positive, second_diameter: Positive }
@@ -144,6 +146,21 @@ pub Capacity is Shown, FromText {
   fn read(text: Str) -> Capacity? {
     (amount, unit) = try read_weight(text, :floor)
     Capacity { amount, unit }
+  }
+}
+
+const billionths_per_thousandth = 1_000_000
+
+pub ScaleStep is Shown, FromText {
+  misfit = "has to be a number above 0 in whole thousandths, with no unit, as in 0.05 or 20"
+
+  fn text(self) -> Text { billionths.text(@thousandths * billionths_per_thousandth) }
+
+  fn read(text: Str) -> ScaleStep? {
+    amount = try read_positive(text, :floor)
+    is_exact = read_positive(text, :ceiling) == amount
+    if not is_exact or amount % billionths_per_thousandth != 0 { return none }
+    ScaleStep { thousandths: amount / billionths_per_thousandth }
   }
 }
 

@@ -57,3 +57,20 @@ test "a crucible's weight needs its unit, and loses any digits beyond the ninth 
   expect Capacity.read(each("30", "kg", "0kg", "-1kg", "9e-10kg", "30mg", "30KG", "30kg/m3"))
     is none
 }
+
+test "a scale's step is a plain number above 0, in whole thousandths" {
+  expect ["0.001", "0.05", "0.2500", "20", "5e-2"].map(step => ScaleStep.read(step)?.thousandths)
+    == [1, 50, 250, 20_000, 50]
+  expect ScaleStep.read(each("", "0", "0.000", "-0.05", "0.0005", "0.0015", "0.05kg", "5%", "2e27"))
+    is none
+}
+
+test "a step isn't rounded to a thousandth, however near it is" {
+  expect ScaleStep.read(each("0.0500000000001", "0.0499999999999", "1e-20")) is none
+  expect ScaleStep.read("0.0500000000000") == ScaleStep { thousandths: 50 }
+}
+
+test "a step is shown without needless zeros" {
+  expect ["0.2500", "020.000", ".001", "1e27"].map(step => ScaleStep.read(step)?.text())
+    == ["0.25", "20", "0.001", "1{"0".repeat(27)}"]
+}
