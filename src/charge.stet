@@ -3,7 +3,7 @@
 import big { Integer }
 import ./billionths
 import ./quantities {
-  Allowance, Channel, Cone, Count, Density, LengthUnit, WeightUnit, hundred_percent,
+  Allowance, Channel, Cone, Count, Density, LengthUnit, ScaleStep, WeightUnit, hundred_percent,
 }
 import ./volume { Volume, specks_per_cube }
 
@@ -20,6 +20,7 @@ pub data Job {
   density: Density,
   shrinkage: Allowance,
   melt_loss: Allowance,
+  scale_step: ScaleStep?,
 }
 
 // Volumes are in specks, and weights are in the job's unit.
@@ -31,6 +32,7 @@ pub data Steps {
   to_fill: Volume,
   before_cooling: Fraction,
   to_pour: Fraction,
+  to_melt: Fraction,
   charge_thousandths: Integer,
 }
 
@@ -183,7 +185,7 @@ pub fn work_out(job: Job) -> Steps {
   prove to_fill.value() > 0
   Metal { before_cooling, to_pour, to_melt } = metal_for(to_fill, job)
   prove to_melt.numerator.value() > 0
-  charge_thousandths = to_melt.thousandths(:ceiling)
+  charge_thousandths = to_whole_steps(to_melt.thousandths(:ceiling), job, :ceiling)
   proof fills_from_least_charge(job, to_fill.value(), charge_thousandths.value())
   proof fills_from_least_charge(job, to_fill.value(), charge_thousandths.value() - 1)
   Steps {
@@ -194,8 +196,16 @@ pub fn work_out(job: Job) -> Steps {
     to_fill,
     before_cooling,
     to_pour,
+    to_melt,
     charge_thousandths,
   }
+}
+
+// Rounds a count of thousandths to one that the scale can weigh.
+fn to_whole_steps(thousandths: Integer, job: Job, rounding: Round) -> Integer {
+  given = job.scale_step else return thousandths
+  step = Integer.from_i128(given.thousandths)
+  Fraction { numerator: thousandths, denominator: step }.rounded(rounding).mul(step)
 }
 
 data Metal { before_cooling: Fraction, to_pour: Fraction, to_melt: Fraction }
@@ -209,14 +219,14 @@ fn metal_for(to_fill: Volume, job: Job) -> Metal {
   Metal { before_cooling, to_pour, to_melt: to_pour.before_losing(job.melt_loss) }
 }
 
-// Works the other way, from a charge to the most specks that it fills.
+// Works the other way, from a charge to the most specks that its whole steps fill.
 pub fn most_filled_by(job: Job, thousandths: Integer) -> Integer {
   claim least_charge(job, result.value()) <= thousandths.value()
   claim least_charge(job, result.value() + 1) > thousandths.value()
 
   per_speck = metal_for(Integer.from_int(1), job).to_melt
   most = Fraction {
-    numerator: thousandths.mul(per_speck.denominator),
+    numerator: to_whole_steps(thousandths, job, :floor).mul(per_speck.denominator),
     denominator: per_speck.numerator.mul_int(1000),
   }.rounded(:floor)
 

@@ -29,6 +29,7 @@ fn litre() -> Job {
     density: Density { amount: 9 * billionths.one, weight: :g, per_cubic: :centimetre },
     shrinkage: percent(0),
     melt_loss: percent(0),
+    scale_step: none,
   }
 }
 
@@ -50,6 +51,15 @@ test "the least bit over is rounded up" {
 test "the charge is rounded up once, and not for each copy" {
   expect thousandths(Job { ..litre(), model: cubic_units(1000).add_int(1), copies: 1000 })
     == 9_000_001
+}
+
+test "the charge goes up to a whole step, once, and stays if it's on one" {
+  job = Job { ..litre(), scale_step: ScaleStep { thousandths: 50 } }
+  just_over = cubic_units(1000).add_int(1)
+  expect thousandths(job) == 9000
+  expect thousandths(Job { ..job, model: just_over }) == 9050
+  expect thousandths(Job { ..job, model: just_over, copies: 1000 }) == 9_000_050
+  expect thousandths(Job { ..job, model: Integer.from_int(1) }) == 50
 }
 
 test "cores that use up the model are refused, even with a sprue" {

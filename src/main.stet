@@ -8,7 +8,8 @@ import ./crucible { Crucible, is_exact_room }
 import ./mesh { MeshFile }
 import ./probe { misplaced_specks }
 import ./quantities {
-  Allowance, Channel, Cone, Copies, CoreVolume, Density, LengthUnit, Capacity, WeightUnit,
+  Allowance, Channel, Cone, Copies, CoreVolume, Density, LengthUnit, Capacity, ScaleStep,
+  WeightUnit,
 }
 import ./report { Core, specks_of }
 import ./stl
@@ -31,6 +32,7 @@ data Options {
   cup: Cone?,  // the pouring cup, which is shared and takes no count
   crucible: Capacity?,  // the most that you can melt, as in 30kg, 500g or 60lb
   weight_units: WeightUnit = :kg,  // of the charge
+  scale_step: ScaleStep?,  // round the charge up to whole steps, in --weight-units, as in 0.05
 }
 
 Options is cli.Cli {
@@ -46,7 +48,8 @@ Options is cli.Cli {
   runner as "--runner SIZE",
   cup as "--cup SIZE",
   crucible as "--crucible WEIGHT",
-  weight_units as "--weight-units"
+  weight_units as "--weight-units",
+  scale_step as "--scale-step STEP"
 }
 
 // The job is the one that was asked for, if `meshes` has the model and then each meshed core. A
@@ -217,6 +220,7 @@ fn run(options: Options) {
     density: options.density,
     shrinkage: options.shrinkage,
     melt_loss: options.melt_loss,
+    scale_step: options.scale_step,
   }
 
   prove core_specks(job) == cores.sum(core => specks_of(core))

@@ -58,7 +58,7 @@ pub fn text(model: MeshFile, cores: [Core], job: Job, steps: Steps, pot: Crucibl
   rows.append(tree_rows(job, steps))
 
   weight_unit = job.weight_unit.name
-  to_melt = decimal(steps.charge_thousandths)
+  to_melt = decimal(steps.to_melt.thousandths(:ceiling))
   rows.append([
     volume_row("= To fill", "", steps.to_fill, unit),
     fraction_row("With shrinkage", "/ (100% - {job.shrinkage})", steps.before_cooling, unit),
@@ -71,10 +71,15 @@ pub fn text(model: MeshFile, cores: [Core], job: Job, steps: Steps, pot: Crucibl
     ["With melt loss", "/ (100% - {job.melt_loss})", to_melt, weight_unit],
   ])
 
+  to_weigh = decimal(steps.charge_thousandths)
+  if job.scale_step is some(step) {
+    rows.push(["For the scale", "in steps of {step} {weight_unit}", to_weigh, weight_unit])
+  }
+
   sides = model.solid.bounds.sides().map(side => billionths.text(side)).join(" x ")
   var report = "The model measures {sides} {unit}.\n\n"
   report += unicode.format_table(rows, [:left, :left, :right, :left])
-  report += "\nCharge: {to_melt} {weight_unit}\n"
+  report += "\nCharge: {to_weigh} {weight_unit}\n"
   if pot is some(given) {
     report += "Crucible: {given.capacity}, {room_text(given.room)}\n"
   }
