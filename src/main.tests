@@ -826,6 +826,7 @@ type Small = Int where 1 <= it <= 99
 type Few = List<Small> where it.size <= 3
 type FewChannels = List<(Small, Taper)> where it.size <= 3
 type PerMille = Int where 0 <= it <= 999
+type Thousandths = Int where 1 <= it <= 50_000
 
 // These are kept apart from the program's own tables. A length is in tenths of a millimetre, and a
 // weight is in hundredths of a milligram.
@@ -845,7 +846,8 @@ table Weight | size: Int {
 data Taper { length: Small, top: Small, bottom: Small? }
 
 // A job as a user would give it. Each meshed core is a bar of that length and 1 x 1 across, and the
-// model is a box of 7 x `height` x 101 around them. The other amounts are in tenths.
+// model is a box of 7 x `height` x 101 around them. The other amounts are in tenths, unless their
+// types say otherwise.
 data Order {
   height: Small,
   meshed_cores: Few,
@@ -859,6 +861,7 @@ data Order {
   density: (Small, Weight, Length),
   shrinkage: PerMille,
   melt_loss: PerMille,
+  scale_step: Thousandths?,
 } where height >= 3
 
 fn tenths(count: Int) -> Text { "{count / 10}.{count % 10}" }
@@ -885,6 +888,9 @@ fn run_order(order: Order, extras: Str = "") -> CommandResult {
   command += " --copies {order.copies} {extras}"
   if order.cup is some(cup) { command += " --cup {cup.option()}" }
   for (count, taper) in order.runners { command += " --runner {count}@{taper.option()}" }
+  if order.scale_step is some(step) {
+    command += " --scale-step {Ratio(step, 1000).figure(:floor)}"
+  }
 
   run_command(command)
 }
@@ -910,6 +916,13 @@ fn Ratio.figure(self, rounding: Round) -> Text {
   thousandths =
     @above.mul_int(1000).div_rounded(@below, rounding)?.to_i128() else panic("too large")
   "{thousandths / 1000}.{Int(thousandths % 1000).zero_pad(3)}"
+}
+
+// This goes straight from the exact weight, where the program goes by way of whole thousandths.
+fn Ratio.up_to_step(self, thousandths: Int) -> Ratio {
+  in_steps = @times(1000, thousandths)
+  count = in_steps.above.div_rounded(in_steps.below, :ceiling) else panic("a step is 0")
+  Ratio { above: count.mul_int(thousandths), below: Integer.from_int(1000) }
 }
 
 fn Taper.space(self, count: Int) -> Ratio {
@@ -939,6 +952,10 @@ fn figures_by_hand(order: Order, copies: Int) -> List<Text> {
     .times(order.length.size.pow(3), per_cubic.size.pow(3))
     .times(amount * weight.size, 10 * order.weight.size)
   to_melt = to_pour.times(1000, 1000 - order.melt_loss)
+  for_scale = order.scale_step.map(step => to_melt.up_to_step(step))
+  var weights: List<Ratio> = [to_pour, to_melt]
+  if for_scale is some(row) { weights.push(row) }
+  weights.push(for_scale else to_melt)
 
   shown = if order.length == :inch { Length.inch } else { Length.cm }
   volumes = [Ratio(wax, 1)]
@@ -951,7 +968,7 @@ fn figures_by_hand(order: Order, copies: Int) -> List<Text> {
     + [to_fill, hot]
   converted = volumes.map(space => space.times(order.length.size.pow(3), shown.size.pow(3)))
   converted.map(space => "{space.figure(:half_up)} {shown.word}3")
-    + [to_pour, to_melt, to_melt].map(metal => "{metal.figure(:ceiling)} {order.weight.name}")
+    + weights.map(metal => "{metal.figure(:ceiling)} {order.weight.name}")
 }
 
 test "every figure of the report is the one worked by hand, in any units" (order: Order)

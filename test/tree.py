@@ -36,6 +36,16 @@ ran = run("1e9", heaviest + " --crucible 1e27kg")
 assert ran.returncode == 1 and ran.stdout == "", ran.stderr
 assert charge in ran.stderr and "room for 0 copies" in ran.stderr, ran.stderr
 
+# The largest step, and the one just under it, which doesn't divide a power of ten.
+for step in [10**30, 10**30 - 1]:
+    stepped = math.ceil(to_fill * 10**36 * 2 * 1000 / step) * step
+    ran = run("1e9", heaviest + f" --scale-step {step}e-3")
+    assert ran.stdout.endswith("Charge: %d.%03d kg\n" % divmod(stepped, 1000)), ran.stderr
+
 # The smallest model has 10^-27 / 6 mm3, and each mm3 of the lightest metal weighs 10^-21 kg.
 ran = run("1e-9", "--units mm --density 1e-9g/m3 --crucible 1e27kg")
 assert ran.stdout.endswith(f"room for {3 * 10**75} copies\n"), ran.stdout + ran.stderr
+
+# This crucible holds just one step, which is 0.6 of it.
+ran = run("1e-9", "--units mm --density 1e-9g/m3 --crucible 1e27kg --scale-step 6e26")
+assert ran.stdout.endswith(f"room for {18 * 10**74} copies\n"), ran.stdout + ran.stderr
