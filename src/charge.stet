@@ -109,17 +109,61 @@ pub spec fn fills_everything(job: Job, thousandths: Int) -> Bool {
   thousandths * left_of_a_thousandth(job) >= tree_specks(job, job.copies) * solid_speck(job)
 }
 
-// The least charge that fills so many specks, in thousandths.
-pub spec fn least_charge(job: Job, specks: Int) -> Int {
+// Without a scale's step, a charge goes up by its last digit.
+pub spec fn step_thousandths(job: Job) -> Int {
+  claim result > 0
+
+  if job.scale_step is some(step) { step.thousandths } else { 1 }
+}
+
+// The charge is a whole number of steps. The pour isn't short, and it would be with a step less.
+pub spec fn is_just_enough(job: Job, thousandths: Int) -> Bool {
+  thousandths % step_thousandths(job) == 0
+    and fills_everything(job, thousandths)
+    and not fills_everything(job, thousandths - step_thousandths(job))
+}
+
+// The fewest thousandths that fill so many specks, whether or not the scale can weigh them.
+spec fn least_metal(job: Job, specks: Int) -> Int {
   opaque
 
   (specks * solid_speck(job)).ceil_div(left_of_a_thousandth(job))
 }
 
-// Every charge from the least upward fills that volume, and no other does.
-proof fn fills_from_least_charge(job: Job, specks: Int, thousandths: Int) {
-  claim (least_charge(job, specks) <= thousandths)
+// Every weight from the least upward fills that volume, and no other does.
+proof fn fills_from_least_metal(job: Job, specks: Int, thousandths: Int) {
+  claim (least_metal(job, specks) <= thousandths)
     == (thousandths * left_of_a_thousandth(job) >= specks * solid_speck(job))
+}
+
+// The least charge in whole steps that fills so many specks, in thousandths.
+pub spec fn least_charge(job: Job, specks: Int) -> Int {
+  opaque
+
+  up_to_step(least_metal(job, specks), step_thousandths(job))
+}
+
+spec fn up_to_step(amount: Int, step: Int) -> Int {
+  opaque
+
+  require step > 0
+  claim result % step == 0 and amount <= result < amount + step
+
+  amount.ceil_div(step) * step
+}
+
+spec fn down_to_step(amount: Int, step: Int) -> Int {
+  opaque
+
+  require step > 0
+
+  amount.floor_div(step) * step
+}
+
+// An amount that's rounded up stays within a limit just if it's within the limit's whole steps.
+proof fn fits_by_whole_steps(amount: Int, limit: Int, step: Int) {
+  require step > 0
+  claim (up_to_step(amount, step) <= limit) == (amount <= down_to_step(limit, step))
 }
 
 pub proof fn more_never_takes_less(job: Job, specks: Int, more: Int) {
@@ -162,12 +206,7 @@ pub spec fn is_worked_out(job: Job, steps: Steps) -> Bool {
 pub fn work_out(job: Job) -> Steps {
   claim fails == (core_specks(job) >= job.model.value())
   claim if succeeds { is_worked_out(job, result) }
-
-  // The pour is never short, and it would be with a thousandth less.
-  claim if succeeds { fills_everything(job, result.charge_thousandths.value()) }
-  claim if succeeds {
-    not fills_everything(job, result.charge_thousandths.value() - 1)
-  }
+  claim if succeeds { is_just_enough(job, result.charge_thousandths.value()) }
 
   // However small the piece is, nobody is told to melt nothing.
   claim if succeeds { result.charge_thousandths.value() > 0 }
@@ -185,9 +224,18 @@ pub fn work_out(job: Job) -> Steps {
   prove to_fill.value() > 0
   Metal { before_cooling, to_pour, to_melt } = metal_for(to_fill, job)
   prove to_melt.numerator.value() > 0
-  charge_thousandths = to_whole_steps(to_melt.thousandths(:ceiling), job, :ceiling)
-  proof fills_from_least_charge(job, to_fill.value(), charge_thousandths.value())
-  proof fills_from_least_charge(job, to_fill.value(), charge_thousandths.value() - 1)
+  least = to_melt.thousandths(:ceiling)
+  proof fills_from_least_metal(job, to_fill.value(), least.value())
+  proof fills_from_least_metal(job, to_fill.value(), least.value() - 1)
+  prove least.value() == least_metal(job, to_fill.value())
+  charge_thousandths = to_whole_steps(least, job, :ceiling)
+  prove charge_thousandths.value() == least_charge(job, to_fill.value())
+  proof fills_from_least_metal(job, to_fill.value(), charge_thousandths.value())
+  proof fills_from_least_metal(
+    job,
+    to_fill.value(),
+    charge_thousandths.value() - step_thousandths(job),
+  )
   Steps {
     casting,
     each_copy,
@@ -203,6 +251,10 @@ pub fn work_out(job: Job) -> Steps {
 
 // Rounds a count of thousandths to one that the scale can weigh.
 fn to_whole_steps(thousandths: Integer, job: Job, rounding: Round) -> Integer {
+  spec size = step_thousandths(job)
+  claim if rounding == :ceiling { result.value() == up_to_step(thousandths.value(), size) }
+  claim if rounding == :floor { result.value() == down_to_step(thousandths.value(), size) }
+
   given = job.scale_step else return thousandths
   step = Integer.from_i128(given.thousandths)
   Fraction { numerator: thousandths, denominator: step }.rounded(rounding).mul(step)
@@ -225,13 +277,17 @@ pub fn most_filled_by(job: Job, thousandths: Integer) -> Integer {
   claim least_charge(job, result.value() + 1) > thousandths.value()
 
   per_speck = metal_for(Integer.from_int(1), job).to_melt
+  weighable = to_whole_steps(thousandths, job, :floor)
   most = Fraction {
-    numerator: to_whole_steps(thousandths, job, :floor).mul(per_speck.denominator),
+    numerator: weighable.mul(per_speck.denominator),
     denominator: per_speck.numerator.mul_int(1000),
   }.rounded(:floor)
 
-  proof fills_from_least_charge(job, most.value(), thousandths.value())
-  proof fills_from_least_charge(job, most.value() + 1, thousandths.value())
+  proof fills_from_least_metal(job, most.value(), weighable.value())
+  proof fills_from_least_metal(job, most.value() + 1, weighable.value())
+  spec step = step_thousandths(job)
+  proof fits_by_whole_steps(least_metal(job, most.value()), thousandths.value(), step)
+  proof fits_by_whole_steps(least_metal(job, most.value() + 1), thousandths.value(), step)
   most
 }
 

@@ -22,7 +22,7 @@ pub spec fn is_exact_room(job: Job, room: Int, capacity: Capacity) -> Bool {
     and not would_fit(job, room + 1, capacity)
 }
 
-// The most copies that would fit with the job's runners and cup.
+// The most copies that would fit with the job's runners, cup and step.
 pub fn room_for(job: Job, steps: Steps, capacity: Capacity) -> Integer {
   proved require is_worked_out(job, steps)
   claim is_exact_room(job, result.value(), capacity)

@@ -3,7 +3,7 @@ import big { Integer }
 import cli
 import io
 import printf
-import ./charge { Job, Steps, core_specks, fills_everything }
+import ./charge { Job, Steps, core_specks, is_just_enough }
 import ./crucible { Crucible, is_exact_room }
 import ./mesh { MeshFile }
 import ./probe { misplaced_specks }
@@ -67,6 +67,7 @@ spec fn is_as_asked(job: Job, options: Options, meshes: [MeshFile]) -> Bool {
     and job.density == options.density
     and job.shrinkage == options.shrinkage
     and job.melt_loss == options.melt_loss
+    and job.scale_step == options.scale_step
 }
 
 spec fn cores_asked_for(options: Options, meshes: [MeshFile]) -> Int {
@@ -82,7 +83,7 @@ spec fn overfills_crucible(options: Options, steps: Steps) -> Bool {
 }
 
 // A report is printed only for the job on the command line, once all of its files have been read.
-// Its cores leave some of the model, and its charge is the least that fills everything.
+// Its cores leave some of the model, and its charge is the fewest steps that fill everything.
 claim before print_report(_, _, job, _, _) {
   any cli.read<Options>(_, _, _, _, _) returned options {
     any read_meshes(files) returned meshes {
@@ -92,9 +93,7 @@ claim before print_report(_, _, job, _, _) {
 }
 
 claim before print_report(_, _, job, steps, _) {
-  core_specks(job) < job.model.value()
-    and fills_everything(job, steps.charge_thousandths.value())
-    and not fills_everything(job, steps.charge_thousandths.value() - 1)
+  core_specks(job) < job.model.value() and is_just_enough(job, steps.charge_thousandths.value())
 }
 
 // Nor is one printed until all the meshes have been searched for misplaced volume, and no more than
