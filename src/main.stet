@@ -13,6 +13,7 @@ import ./quantities {
 }
 import ./report { Core, specks_of }
 import ./stl
+import ./volume { Volume }
 
 // Works out how much bronze to melt for a wax model, from its mesh in text STL.
 // A SIZE is [COUNT@]LENGTHxDIAMETER[toDIAMETER], as in 120x10, 120x14to10 or 4@80x6.
@@ -209,7 +210,7 @@ fn run(options: Options) {
   cores = meshed + given
   job = Job {
     model: model.solid.volume,
-    cores: cores.map(core => core.volume()),
+    cores: volumes_of(cores),
     sprues: options.sprue,
     copies: options.copies.count,
     runners: options.runner,
@@ -239,6 +240,12 @@ fn run(options: Options) {
   }
 
   print_report(model, cores, job, steps, check_crucible(job, steps, options.crucible))
+}
+
+fn volumes_of(cores: [Core]) -> List<Volume> {
+  claim result.sum(core => core.value()) == cores.sum(core => specks_of(core))
+
+  cores.map(core => core.volume())
 }
 
 fn check_crucible(job: Job, steps: Steps, given: Capacity?) -> Crucible? {
