@@ -42,6 +42,7 @@ That prints:
 | `--cup SIZE` | The pouring cup, which is also shared. It takes no count |
 | `--crucible WEIGHT` | The most you can melt, with its unit, whatever `--weight-units` says: `30kg`, `500g`, `60lb` |
 | `--weight-units` | `kg` (the default), `g` or `lb`. The charge is rounded up to three places |
+| `--scale-step STEP` | The step that your scale reads in, as a plain number of `--weight-units`: `0.05`, `20`. It's above 0 and in whole thousandths, so `0.2500` is good and `0.0015` isn't |
 
 A size is `[COUNT@]LENGTHxDIAMETER[toDIAMETER]`, as in `120x10`, `120x14to10` or `4@80x6`. Two
 diameters, in either order, make a cut-off cone of pi x length x (a² + ab + b²) / 12. Lengths and
@@ -96,6 +97,22 @@ copies that would fit with the same runners and cup, even above 1000, or 0 if no
 
     waxcharge: the tree needs 16.048 kg, but the crucible holds 10 kg, which is room for 2 copies
 
+## A charge that your scale can weigh
+
+With `--scale-step 0.05`, the first job above ends like this, and its other rows keep their figures:
+
+    With melt loss  / (100% - 5%)                        3.056  kg
+    For the scale   in steps of 0.05 kg                  3.100  kg
+
+    Charge: 3.100 kg
+
+The charge is rounded up to a whole number of steps, once, for the whole tree. One that's already on
+a step stays there, and one that's under a single step becomes one step.
+
+That's the metal that you melt, so it's what has to fit the crucible, and what a refusal says the
+tree needs. The room is worked with the same step. So a step can cost you room, or get a tree refused
+that would fit without it.
+
 ## Misplaced volume
 
 Volume is misplaced when it's subtracted where there's no wax left to take: a core outside the wax
@@ -127,7 +144,8 @@ These hold for the numbers as they were read, to nine places, in any run that do
 **The charge**
 
 - What's left of the printed charge after melt loss and shrinkage fills every copy, sprue and runner
-  and the cup, and a thousandth of a unit less wouldn't. The charge is never zero.
+  and the cup. The charge is a whole number of steps, and a step less wouldn't fill them. Without
+  `--scale-step`, a step is a thousandth of a unit. The charge is never zero.
 - **That proof takes every core to lie wholly inside the model and clear of the others,** since its
   casting is just the model's volume less all the cores'. Only the estimate of misplaced volume
   enforces that, within the limits above.
@@ -140,13 +158,14 @@ These hold for the numbers as they were read, to nine places, in any run that do
   holds are the only reasons to refuse a job.
 - A job exits with 0 only if its report was written, and with 3 if writing it gave an error.
 - The units have their defined sizes. Each channel's volume is rounded up, with pi as
-  3.141592653589793239, and "a thousandth less" and the room are judged by that volume.
+  3.141592653589793239, and "a step less" and the room are judged by that volume.
 
 **The crucible**
 
 - No report gives a charge that weighs more than the crucible holds.
 - The room is exact: that many copies would fit, unless it's 0, and one more wouldn't. That's the
   figure after "room for", in the report and in the text of the refusal.
+- Both are judged by the charge once it's rounded up to a whole number of steps.
 
 **The meshes**
 
@@ -165,8 +184,8 @@ These hold for the numbers as they were read, to nine places, in any run that do
 ## What's only tested
 
 - Reading STL files, numbers and options: that good ones are read whole, and bad ones are refused.
-- The report's rows above the charge, which are compared with exact fractions in all the units, and
-  its counts.
+- The report's rows above the `Charge:` line, "For the scale" among them, which are compared with
+  exact fractions in all the units, and its counts.
 - The weights that are shown in the `Crucible:` line and in the crucible's refusal, that the refusal
   reaches standard error, and that every other error comes before it.
 - The estimate of misplaced volume, that it counts no subtraction twice, and which files it blames.
