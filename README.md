@@ -141,22 +141,30 @@ that's this near the limit may go either way. It has no guaranteed accuracy:
 
 These hold for the numbers as they were read, to nine places, in any run that doesn't crash.
 
+**The proofs take the casting to be the model's measured volume, less all the cores'.** That it's
+the wax you really have isn't proved:
+
+- The pour is short if a core is outside the wax or overlaps another, or if a part of the model is
+  inside out. Only the estimate of misplaced volume guards against those, within the limits above.
+- Even the estimate doesn't see an inside-out part that's buried in other wax. That's subtracted as
+  a hollow would be, **however large it is**.
+- Wax is counted twice where the model overlaps itself, so the charge is then more than you need.
+
 **The charge**
 
 - What's left of the printed charge after melt loss and shrinkage fills every copy, sprue and runner
   and the cup. The charge is a whole number of steps, and a step less wouldn't fill them. Without
   `--scale-step`, a step is a thousandth of a unit. The charge is never zero.
-- **That proof takes every core to lie wholly inside the model and clear of the others,** since its
-  casting is just the model's volume less all the cores'. Only the estimate of misplaced volume
-  enforces that, within the limits above.
 - The charge is worked from the options that were read and from every mesh that they name, and the
-  `Charge:` line shows exactly that figure, in the unit that was asked for.
+  `Charge:` line shows exactly that figure, in the unit that was asked for. That no triangle is lost
+  in reading a file is only tested.
 - No report is printed if an option or any file is refused, or if the cores add up to the model or
   more. Nor is one printed unless all the meshes were searched, and the faults that were found add
   up to no more than a thousandth of the casting. Finding them is only tested.
-- Once the meshes are measured, those cores, those faults and a charge that's more than the crucible
-  holds are the only reasons to refuse a job.
-- A job exits with 0 only if its report was written, and with 3 if writing it gave an error.
+- Once the meshes are measured, a job is refused for only three reasons: cores that use up the model,
+  too much misplaced volume, or a charge that's more than the crucible holds.
+- Once its options are accepted, a job exits with 0 only if its report was written, and with 3 if
+  writing it gave an error.
 - The units have their defined sizes. Each channel's volume is rounded up, with pi as
   3.141592653589793239, and "a step less" and the room are judged by that volume.
 
@@ -171,15 +179,13 @@ These hold for the numbers as they were read, to nine places, in any run that do
 
 - A mesh is refused as leaky exactly when some edge doesn't join two consistently facing triangles,
   once collapsed triangles are left out. The check finds every bad edge, and no good one.
-- A mesh's volume is above zero, and is exactly the size of the sum of the signed tetrahedra between
-  its triangles and the origin. If it's moved without turning and measured again, that's unchanged.
+- A mesh's volume is above zero, and follows the usual formula exactly: the sum of the signed
+  tetrahedra between its triangles and the origin. Moving it without turning doesn't change that.
 - A watertight mesh is split into exactly the surfaces that its shared edges make.
-- A mesh is refused if a surface faces the other way from the largest and isn't a hollow, and is
-  never refused for one that is. Its volume is at least that of all the surfaces that aren't hollows,
-  whichever way they face, less the hollows.
-- To those proofs, a hollow is a surface that passes two exact tests: none of its triangles touches
-  another surface's, and the crossings of a ray from one corner put it in material. A surface that
-  passes through itself counts as one, so a part of it that's inside out does take metal away.
+- A surface that faces the other way from the largest gets its mesh refused, unless it's a hollow.
+  No other whole surface is ever subtracted.
+- Here, a hollow is a surface that passes two exact tests: it touches no other surface, and a ray
+  from one of its corners shows that it lies in material.
 
 ## What's only tested
 
