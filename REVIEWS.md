@@ -74,3 +74,49 @@ README.md or NOTES.md allows each of these, but they could hurt a user.
   triangles, 32 s with 64,000, and 128 s with 128,000.
 - **A small piece's refusal has no useful figure.** A 7 mm cube whose core sticks out by 0.4 mm3 is
   rightly refused, but for "about 0.000 cm3".
+
+## 2027-01-06, a second look, at 6bdc970
+
+No new bug. The code is the same as above, so the two bugs there still stand. The options are the
+same as above too, unless others are given.
+
+### What I tried
+
+- 500 random leaky or sound meshes, with mixed line ends and ways of writing numbers, against my own
+  count of edges. Every list of bad edges and every line number was right.
+- 513 random nests of boxes that face either way, slanted and nearly a billion units from zero.
+  Every verdict on hollows and islands, and every volume, was right.
+- 5,225 altered copies of a file with two solids: cut at each byte, with each byte or line deleted,
+  each line doubled, other separators, and other encodings. Each was read whole or refused, apart
+  from the known cut between the solids.
+- Pipes, a named pipe, standard input, the report piped back in, a closed or full standard error, a
+  file name that isn't UTF-8, commas in numbers, and options that are empty, shortened or negated.
+- Round, tapered and slender cores in over 1,000 poses, on both sides of the thousandth. Only the
+  slender tubes and the turned cube below were misjudged by much.
+- Size: a shuffled grid of 640,000 triangles took 1.5 s, 64,000 hollows 3 s, and 2,000 cores 13 s.
+
+### For the owner to decide
+
+None of these breaks a stated rule, but each could hurt a user. The first two can pour short.
+
+- **A density in the wrong unit isn't questioned.** examples/pyramid.stl with `--density 8.8kg/m3`
+  gives 0.007 kg, and not 6.336 kg. So does `8.800kg/m3`, as 8800 is written in much of Europe.
+- **A flat scrap far from the model blinds the estimate, and gets no warning.** Bug 1's bar, alone
+  and at a tenth of the size, is rightly refused. Add two back-to-back triangles at
+  (2500, 2500, 2500), and it's accepted, as 0.084 cm3 where its sound part alone has 0.192. A scrap
+  has no volume, so it isn't counted as a piece. The only sign is the size on the first line.
+- **A hollow whose surface faces the wrong way is added.** A 100 mm cube with a 92 mm one inside it,
+  both facing outward, gives 15.653 kg, where the hollow cube takes 1.948 kg. It does warn of overlap.
+- **One refusal's advice leads to that.** Give the sound hollow cube a separate peg, from
+  (40, 40, 90) to (60, 60, 150), which reaches through its wall. It's refused, and told of the hollow
+  to "flip its triangles, or move it". Flipping them gives 15.864 kg, for about 2.1 kg of bronze.
+- **A mesh of many layers takes gigabytes.** A stack of plates, each 100 x 100 x 0.1 mm, takes 3 MB
+  for each: 1.5 GB for 500, and 5.9 GB for 2,000, which is only 24,000 triangles. A coil of 1,000
+  flat turns took 2.2 GB. README.md's only figure is 750 MB, for two million triangles.
+- **A long, slender core is judged much less closely than 3%.** I tried a tube 2 m long and 10 mm
+  across, with a 6 mm core, in 60 random poses for each length of core. With half a thousandth
+  sticking out, 9 were refused. With 1.1 thousandths, 23 were accepted, and with two, one was. The
+  core is one piece, so README.md's advice to give each a file doesn't help.
+- **A thin sheet along the rays can get a sound job refused.** Take a core from (0, 0, 0) to
+  (100, 100, 100), and wax from (-2, 0.005, -2) to (102, 102, 102), and turn both by 54.7356 degrees
+  about z. The 0.05 cm3 that sticks out is half the limit, but it's refused as "about 0.822 cm3".
