@@ -785,6 +785,20 @@ test "a model or a core that can't be read whole gives its reason, and no charge
   })
 }
 
+test "a solid whose line breaks were deleted gets its file refused, first or last" with scenarios {
+  with_tool(() => {
+    joined = stl_text(cube(0, 100)).lines().map(line => line.trim()).join("")
+    whole = stl_text(cube(200, 300))
+    (contents, line) = each((joined + whole, 1), (whole.trim_end() + joined, 86))
+    write_file("wax.stl", contents)
+    expect run_command("wax.stl {bronze}") == refused(
+      1,
+      "wax.stl: line {line}: more of the mesh follows a solid's name; start a new line after each "
+        + "name",
+    )
+  })
+}
+
 test "an option that's missing, repeated or wrong gives no charge" with scenarios {
   with_tool(() => {
     (options, named) = each(
