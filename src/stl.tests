@@ -84,3 +84,37 @@ test "whichever lines are run together, a file is read whole or refused" (is_joi
     expect parse(text).size == 3
   }
 }
+
+// Two solids of two triangles each, in the layouts that a file may have before it's damaged.
+fn layouts() -> List<Text> {
+  indented = stl_text(cube(0, 1)[..2]) + stl_text(cube(2, 3)[..2])
+  flush = indented.lines().map(line => line.trim()).join("\n")
+  [indented, flush, flush.upper_ascii(), flush.replace(" shape", "").replace(" ", "\n")]
+}
+
+// `is_lost` is asked about the break that comes before each line but the first.
+fn expect_whole_or_refused(text: Str, is_lost: fn(Int) -> Bool) {
+  var damaged = ""
+  for at, line in text.lines() {
+    damaged += if at == 0 or is_lost(at) { line } else { "\n{line}" }
+  }
+
+  triangles = parse(damaged) catch _ { return }
+  expect numbered(triangles) == numbered(parse(text))
+}
+
+test "whichever run of line breaks is deleted, a file is read whole or refused" {
+  text = layouts()[each(0..4)]
+  expect parse(text).size == 4
+  for last in 0..text.lines().size {
+    for first in 0..=last { expect_whole_or_refused(text, at => first <= at <= last) }
+  }
+}
+
+test "so is one that has lost several runs" (runs: List<(u8, u8)>) {
+  text = layouts()[each(0..4)]
+  count = text.lines().size
+  expect_whole_or_refused(text, at => {
+    runs.any(((first, size)) => 0 <= at - Int(first) % count <= Int(size) % count)
+  })
+}
