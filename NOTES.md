@@ -14,7 +14,8 @@ None.
 4. Cores that use up the whole model are an error, however large the rest of the tree is.
 5. A mesh's volume doesn't depend on where it sits, and a piece that's inside out never takes metal
    away from the rest.
-6. A file or an option that can't be read gives me an error, and never a charge.
+6. A file or an option that can't be read gives me an error, and never a charge. A file is measured
+   whole or refused, whichever of its line breaks were lost.
 7. When more than a thousandth of the casting is found to be misplaced, I get an error and never a
    charge. Volume is misplaced if it's subtracted where there's no wax left to take. It's added up
    over the model and all its cores, and no subtraction is counted twice. It's judged on one
@@ -38,8 +39,9 @@ None.
   counts those.
 - All the `solid` blocks of a file make one mesh. A file that ends before its `endsolid` is refused.
 - What follows `solid` or `endsolid` on its line is a name, and the two names needn't match. A file
-  is refused if a name has the words `facet normal`, `endfacet` or `endsolid`, since those belong to
-  a part of the mesh that would be skipped.
+  is refused if a name has the words `facet normal` or `endsolid`, or if a name or a normal has
+  `endfacet` anywhere in it, even inside a longer word. In any case of letters, those belong to a
+  part of the mesh that would be skipped. `bookendsolid` is a good name.
 - A mesh that's wholly inside out is measured as if it weren't. One with no volume is refused.
 - A mesh may have several closed surfaces. Those that face the same way as the largest are added.
   One that faces the other way is subtracted as a hollow if it lies in solid material and touches no

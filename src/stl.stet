@@ -52,7 +52,9 @@ fn Words.facet(edit self) -> Triangle {
 
   // Exporters often leave the normal as zeros or NaN, so only the order of the corners counts.
   @keyword("normal")
-  for _ in 0..3 { _ = @next() }
+  for _ in 0..3 {
+    if has_endfacet(@next()) { fail Error.unexpected(@line, "a normal") }
+  }
 
   @keyword("outer")
   @keyword("loop")
@@ -110,12 +112,19 @@ fn Words.skip_name(edit self) {
 fn has_mesh_words(name: [u8]) -> Bool {
   var is_after_facet = false
   for word in name.words() {
-    if word.equals_no_case_ascii("endfacet") or word.equals_no_case_ascii("endsolid") {
-      return true
-    }
-
+    if has_endfacet(word) or word.equals_no_case_ascii("endsolid") { return true }
     if is_after_facet and word.equals_no_case_ascii("normal") { return true }
     is_after_facet = word.equals_no_case_ascii("facet")
+  }
+
+  false
+}
+
+// Words run together where line breaks were deleted, so one that's skipped may hold whole
+// triangles.
+fn has_endfacet(word: [u8]) -> Bool {
+  for end in "endfacet".size..=word.size {
+    if word[end - "endfacet".size..end].equals_no_case_ascii("endfacet") { return true }
   }
 
   false

@@ -65,10 +65,26 @@ test "triangles on the line that opens a solid are refused too" {
 }
 
 test "a name may use STL's ordinary words, and needn't be repeated" {
-  name = each("", "my solid part", "outer loop", "vertex 1", "normal facet", "Büste (2).stl")
+  name = each(
+    "",
+    "my solid part",
+    "outer loop",
+    "vertex 1",
+    "normal facet",
+    "Büste (2).stl",
+    "bookendsolid",
+    "end facet",
+  )
   text = stl_text(cube(0, 1))
   expect parse(text.replace("shape", name)) == cube(0, 1)
   expect parse(text.replace("endsolid shape", "endsolid {name}")) == cube(0, 1)
+}
+
+test "a name can't have endfacet in it, in any case, even inside a longer word" {
+  name = each("endfacet", "bookendfacet", "EndFacets", "my xENDFACETx part")
+  text = stl_text(cube(0, 1))
+  expect parse(text.replace("shape", name)) fails :hidden_in_name(1)
+  expect parse(text.replace("endsolid shape", "endsolid {name}")) fails :hidden_in_name(86)
 }
 
 test "whichever lines are run together, a file is read whole or refused" (is_joined: [Bool; 27]) {
