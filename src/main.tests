@@ -1,7 +1,9 @@
 // These tests run the real main on a simulated machine.
 import server/scenarios { CommandResult, run_command, start_command, write_file }
 import ./geometry { Point, Triangle }
-import ./shapes { box, cube, inside_out, moved, point, ring, scrambled, stl_text, tube }
+import ./shapes {
+  box, cube, inside_out, moved, point, ring, scrambled, stl_text, tube, twisted_bar,
+}
 
 const bronze = "--units mm --density 8.8g/cm3 --shrinkage 4.5% --melt-loss 5%"
 
@@ -427,6 +429,16 @@ test "a surface that passes through itself and turns inside out is refused" with
     twisted = moved(cube(0, 100), p => if p.x == 0 { p } else { Point { ..p, z: -p.z / 2 } })
     ran = run_job(twisted, [])
     expect is_refused(ran) and ran.stderr.contains("wax.stl passes through itself")
+  })
+}
+
+// The first bar has 192 cm3 standing on the cube, and 108 cm3 within it. The second's are equal.
+test "a twisted bar is refused, though a cube covers the half that's inside out" with scenarios {
+  with_tool(() => {
+    ran = run_job(cube(0, 100) + twisted_bar(each(80, 60), 60), [])
+    expect is_refused(ran)
+      and with_figures_rounded(ran.stderr.lines()[1])
+        == "  108 cm3 where wax.stl passes through itself and is inside out; mend its mesh"
   })
 }
 

@@ -88,6 +88,16 @@ pub fn ring() -> List<Triangle> {
   tube(rims + [rims[0]])
 }
 
+// A bar 60 deep, whose sides cross over at z = 100. It's `above` tall over that, and sound there,
+// and `below` tall under it, and inside out. Each half holds 30 times its height squared.
+pub fn twisted_bar(above: Int, below: Int) -> List<Triangle> {
+  moved(box(point(-1, 20, -below), point(1, 80, above)), p => Point {
+    x: point(50, 0, 0).x + p.x.sign() * p.z / 2,
+    y: p.y,
+    z: point(0, 0, 100).z + p.z,
+  })
+}
+
 // Joins each rim of four corners to the next, and leaves the ends open.
 pub fn tube(rims: [List<Point>]) -> List<Triangle> {
   var triangles = List<Triangle>()
