@@ -442,6 +442,24 @@ test "a twisted bar is refused, though a cube covers the half that's inside out"
   })
 }
 
+// The limit is about 1 cm3, and the bar's lower half has 0.75 or 1.08.
+test "a covered part that's inside out counts once toward the thousandth, even in a core"
+    with scenarios {
+  with_tool(() => {
+    (below, core) = (each(5, 6), box(point(40, 10, 90), point(60, 90, 100)))
+    cores: List<List<Triangle>> = if each(false, true) { [core] } else { [] }
+    expect is_refused(run_job(cube(0, 100) + twisted_bar(10, below), cores)) == (below == 6)
+  })
+}
+
+// Nothing in the file says whether this is a twisted hollow, or a bar that's mostly inside out.
+test "a buried surface that mostly faces inward is a hollow, even if it's twisted" with scenarios {
+  with_tool(() => {
+    ran = run_job(cube(0, 200) + twisted_bar(60, 80), [])
+    expect not is_refused(ran) and ran.stdout.contains("24 triangles, 1 hollow  7916.000")
+  })
+}
+
 // A bar whose top is at each of these heights in turn. It's inside out where that's below its
 // floor.
 fn wavy_bar(heights: [Int]) -> List<Triangle> {

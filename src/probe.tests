@@ -1,4 +1,4 @@
-import ./shapes { box, cube, inside_out, moved, point, scrambled }
+import ./shapes { box, cube, inside_out, moved, point, scrambled, twisted_bar }
 
 fn faults_of(wax: [Triangle], cores: [List<Triangle>]) -> List<Fault> {
   find_faults(([copy wax] + cores).map(surface => MeshFile {
@@ -81,4 +81,42 @@ test "a core's inside-out part isn't misplaced, and doesn't excuse a core that i
 
   in_wedge = box(point(90, 10, -10), point(100, 20, 0))
   expect (units(total(faults_of(cube(0, 100), [twisted, in_wedge]))) - 1000.0).abs() < 1.0
+}
+
+type Step = Int where 0 <= it <= 9
+type Covers = List<[(Step, Step); 3]> where it.size <= 3
+
+// Boxes that start near `twisted_bar`, and may reach right across it. No two share an edge.
+fn boxes(covers: Covers) -> List<List<Triangle>> {
+  List.filled_by(covers.size, at => {
+    low = covers[at].map(((start, _)) => 1 + at + 5 * start)
+    high = covers[at].map(((start, extent)) => 21 + at + 5 * start + 15 * extent)
+    box(point(low[0], low[1], low[2]), point(high[0], high[1], high[2]))
+  })
+}
+
+// A core that's the same as a sound piece has all of that piece's wax to take.
+test "all of a piece's inside-out part is found, once, whatever pieces and cores cover it" (
+  heights: (Step, Step),
+  covers: Covers,
+  has_cores: Bool,
+  is_flipped: Bool,
+  seed: u64,
+) {
+  below = 30 + 3 * heights.0
+  pieces = [cube(0, 10)] + boxes(covers)
+  wax = twisted_bar(below + 4 * heights.1, below) + pieces.flatten()
+  cores = pieces.filter(_ => has_cores).map(piece => scrambled(piece, seed))
+
+  faults = faults_of(scrambled(if is_flipped { inside_out(wax) } else { wax }, seed), cores)
+  expect (units(total(faults)) / F64(30 * below * below) - 1.0).abs() < 0.03
+}
+
+test "sound pieces and their hollows misplace nothing, however they overlap" (
+  covers: Covers,
+  seed: u64,
+) {
+  hollowed = cube(-5, 215) + inside_out(cube(-3, -1)) + inside_out(cube(212, 214))
+  faults = faults_of(scrambled(hollowed + boxes(covers).flatten(), seed), [])
+  expect units(total(faults)) < 1e-3
 }
