@@ -19,7 +19,8 @@ None.
 7. When more than a thousandth of the casting is found to be misplaced, I get an error and never a
    charge. Volume is misplaced if it's subtracted where there's no wax left to take. It's added up
    over the model and all its cores, and no subtraction is counted twice. It's judged on one
-   casting, whatever the tree.
+   casting, whatever the tree. Where a piece of the model passes through itself, its inside-out part
+   is misplaced, once, even if another piece covers it.
 8. Once the meshes are measured, rules 4, 7 and 10 are the only reasons to refuse a job.
 9. The casting is the model less all its cores, each one whole. What's found to be misplaced never
    changes the charge of a job that's accepted.
@@ -30,6 +31,8 @@ None.
 12. Two cores may overlap where two pieces of the model do. That wax is counted twice, so it's there
     for both, and nothing is misplaced.
 13. A job without a step gets the same answer as if there were no such option.
+14. Adding a sound piece to a mesh never excuses an inside-out part that's over the thousandth, within
+    the limits that README.md gives for the estimate.
 
 ## Other rules
 - Shrinkage is by volume, so the volume of the whole tree is divided by `1 - shrinkage`.
@@ -50,6 +53,7 @@ None.
   and is taken on trust, though it makes the casting smaller, and so the thousandth too.
 - A surface that passes through itself is measured, unless rule 7 refuses it. A part of a core that's
   inside out subtracts nothing, so it isn't misplaced, and it makes up for nothing that is.
+- A piece that covers another's inside-out part still has all of its wax there for a core to take.
 - Every other error in the options, the meshes or the cores comes before rule 7's, and rule 10's
   comes last of all.
 - Rule 7's refusal gives the largest fault first, and then each other that's over a ten-thousandth of

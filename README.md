@@ -117,6 +117,7 @@ that would fit without it.
 
 Volume is misplaced when it's subtracted where there's no wax left to take: a core outside the wax
 or in its hollow, a core overlapping itself or another, or a part of the model that's inside out.
+Where a piece passes through itself, its inside-out part counts, once, even if another piece covers it.
 It's added up over one casting (the model less all its cores), whatever the tree. If it's more than a
 thousandth of that, the job is refused, with the largest faults and their files. Cores that lie flush
 with the wax, or only touch each other, are accepted.
@@ -124,6 +125,13 @@ with the wax, or only touch each other, are accepted.
 **How short an accepted job may pour.** Misplaced cores can leave it short by a thousandth of the
 casting. A part of the model that's inside out is subtracted when it should be added, so that can
 leave it short by **two thousandths**, or 20 g in 10 kg. Whatever the estimate misses comes on top.
+
+**Buried wax that can't be told from a hollow** is subtracted as a hollow, **however large it is**:
+
+- A separate surface that lies clear inside other wax and faces inward. That goes for a twisted one
+  too, if more of its volume faces inward than outward. The model's row counts it as a hollow, so
+  check that count.
+- An inside-out part that's buried in the wax of its own piece. The report shows no sign of that.
 
 **What the estimate can miss.** It follows a grid of rays through each mesh's bounding box, about
 a two-hundredth of the box's width and depth apart. On the shapes tested it's within 3%, so a job
@@ -146,8 +154,7 @@ the wax you really have isn't proved:
 
 - The pour is short if a core is outside the wax or overlaps another, or if a part of the model is
   inside out. Only the estimate of misplaced volume guards against those, within the limits above.
-- Even the estimate doesn't see an inside-out part that's buried in other wax. That's subtracted as
-  a hollow would be, **however large it is**.
+- Even the estimate doesn't see buried wax that's inside out and can't be told from a hollow.
 - Wax is counted twice where the model overlaps itself, so the charge is then more than you need.
 
 **The charge**

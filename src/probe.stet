@@ -35,10 +35,10 @@ pub fn find_faults(meshes: [MeshFile]) -> List<Fault> {
   require not meshes.is_empty()
 
   var found = Map<Cause, F64>()
-  scan(meshes, model, [], (inside, specks) => {
-    if inside[model] < 0 {
-      found.get_or_insert(:inside_out, 0.0) += F64(-inside[model]) * specks
-    }
+  scan(meshes, model, [], (place, specks) => {
+    // Besides the pieces' folds, a hollow that overlaps itself can take more than there is.
+    times = place.folds + max(-place.inside[model], 0)
+    if times > 0 { found.get_or_insert(:inside_out, 0.0) += F64(times) * specks }
   })
 
   // The widest go first, so that an overlap is measured on the finer of its two cores' grids.
@@ -48,7 +48,9 @@ pub fn find_faults(meshes: [MeshFile]) -> List<Fault> {
   for at, core in cores {
     earlier =
       cores[..at].filter(other => meshes[other].solid.bounds.meets(meshes[core].solid.bounds))
-    scan(meshes, core, [model] + earlier, (inside, specks) => {
+    scan(meshes, core, [model] + earlier, (place, specks) => {
+      inside = place.inside
+
       // A part of a core that's inside out subtracts nothing, and makes up for nothing.
       if inside[core] <= 0 { return }
       times =
@@ -87,29 +89,59 @@ fn blame(core: Size, earlier: [Size], inside: [Int]) -> Cause {
   :overlap(min(core, other), max(core, other))
 }
 
+// What surrounds a point. A fold is where one of the model's pieces is inside out. Each piece is
+// followed by itself, or another that covers the fold would hide it.
+type Place {
+  inside: List<Int>,    // how many times each mesh does, leaving out the folds
+  in_piece: List<Int>,  // how many times each of the model's shells does, unless it's a hollow
+  folds: Int = 0,
+}
+
+fn Place.cross(edit self, crossing: Crossing) {
+  @inside[crossing.owner] += crossing.step
+  piece = crossing.piece else return
+  before = @in_piece[piece]
+  @in_piece[piece] += crossing.step
+  new_folds = max(-@in_piece[piece], 0) - max(-before, 0)
+  @folds += new_folds
+  @inside[model] += new_folds
+}
+
+// Returns to the outside of everything, after these crossings.
+fn Place.leave(edit self, crossings: [Crossing]) {
+  @folds = 0
+  for crossing in crossings {
+    @inside[crossing.owner] = 0
+    if crossing.piece is some(piece) { @in_piece[piece] = 0 }
+  }
+}
+
 // Visits each stretch of each ray, from where it first meets `subject` to where it last does.
-// `visit` is told how many times `subject` and each of `others` surround it, and the specks it
-// stands for.
-fn scan(meshes: [MeshFile], subject: Size, others: [Size], visit: fn([Int], F64)) {
+// `visit` is told how `subject` and each of `others` surround it, and the specks it stands for.
+fn scan(meshes: [MeshFile], subject: Size, others: [Size], visit: fn(Place, F64)) {
   var grid = Grid.over(meshes[subject].solid.bounds, subject)
   grid.add(meshes[subject].solid, subject)
   for other in others { grid.add(meshes[other].solid, other) }
 
   specks_per_length = footprint(grid.bounds) / rays_per_footprint * F64(specks_per_cube)
-  var inside = List.filled(meshes.size, 0)
+  var place = Place {
+    inside: List.filled(meshes.size, 0),
+    in_piece: List.filled(meshes[model].solid.shells.all.size, 0),
+  }
+
   for edit ray in grid.rays {
     ray.crossings.sort_by(crossing => crossing.height)
     var reached = ray.start
     for crossing in ray.crossings {
       if crossing.height > reached {
-        visit(inside, (crossing.height - reached) * specks_per_length)
+        visit(place, (crossing.height - reached) * specks_per_length)
         reached = crossing.height
       }
 
-      inside[crossing.owner] += crossing.step
+      place.cross(crossing)
     }
 
-    for crossing in ray.crossings { inside[crossing.owner] = 0 }
+    place.leave(ray.crossings)
   }
 }
 
@@ -129,7 +161,9 @@ const lean_x = 0.1
 const lean_y = 0.141421356237
 
 // Where a rising ray passes through the mesh `owner`. `step` is 1 going in, and -1 going out.
-type Crossing { height: F64, owner: Size, step: Int }
+// `piece` is the position of its shell, if that's one of the model's pieces. A mesh of many layers
+// has millions of crossings, so the fields are narrow.
+type Crossing { height: F64, owner: u32, piece: u32?, step: i8 }
 
 // `start` and `end` are the heights at which the ray first and last meets the grid's subject.
 type Ray { crossings: List<Crossing> = [], start: F64 = F64.infinity(), end: F64 = -F64.infinity() }
@@ -146,6 +180,7 @@ fn Ray.cross_other(edit self, crossing: Crossing) {
   if crossing.height > @end { return }
   if @crossings.last() is some(last)
       and last.owner == crossing.owner
+      and last.piece == crossing.piece
       and last.step == -crossing.step
       and last.height < @start
       and crossing.height < @start {
@@ -184,12 +219,15 @@ fn Grid.spot(self, point: Point) -> Spot {
 
 fn Grid.add(edit self, solid: Solid, owner: Size) {
   outward = if solid.is_inside_out { -1 } else { 1 }
-  for triangle in solid.surface { @add_triangle(triangle, owner, outward) }
+  for at, shell in solid.shells.all {
+    piece: u32? = if owner == model and not shell.is_hollow { u32(at) } else { none }
+    for member in shell.members { @add_triangle(solid.surface[member], owner, piece, outward) }
+  }
 }
 
 // A row that meets a triangle crosses one side that runs to later rows, and one that runs back.
 // Both triangles of an edge work out the same crossing, so no ray slips between them or meets both.
-fn Grid.add_triangle(edit self, triangle: Triangle, owner: Size, outward: Int) {
+fn Grid.add_triangle(edit self, triangle: Triangle, owner: Size, piece: u32?, outward: Int) {
   (a, b, c) = (@spot(triangle.a), @spot(triangle.b), @spot(triangle.c))
   for row in next_ray(min(a.row, min(b.row, c.row)))..next_ray(max(a.row, max(b.row, c.row))) {
     onward = (cut(a, b, row) else cut(b, c, row) else cut(c, a, row)) else panic("no side runs on")
@@ -201,7 +239,7 @@ fn Grid.add_triangle(edit self, triangle: Triangle, owner: Size, outward: Int) {
     for column in next_ray(left.column)..next_ray(right.column) {
       share = (F64(column) - left.column) / (right.column - left.column)
       height = between(left.height, right.height, share)
-      crossing = Crossing { height, owner, step: step * outward }
+      crossing = Crossing { height, owner: u32(owner), piece, step: i8(step * outward) }
       edit ray = @rays[row * rays_across + column]
       if owner == @subject { ray.cross_subject(crossing) } else { ray.cross_other(crossing) }
     }

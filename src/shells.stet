@@ -10,7 +10,11 @@ import ./geometry { Point, Triangle, max_coordinate }
 import ./grouping
 import ./volume { determinant, signed_specks }
 
-pub data Census { pieces: Size, hollows: Size }
+// `members` are the positions of its triangles in the mesh.
+pub data Shell { members: List<Size>, is_hollow: Bool }
+
+// A shell that encloses no volume is among `all`, but is counted as neither a piece nor a hollow.
+pub data Census { pieces: Size, hollows: Size, all: List<Shell> }
 
 // `line` is where the shell's first triangle is.
 pub data InsideOut { line: Int }
@@ -114,7 +118,7 @@ pub fn survey(triangles: [Triangle]) -> Census {
 
   shell_of = grouping.label(triangles)
   volumes = volumes_of(triangles, shell_of)
-  main = largest_of(volumes) else return Census { pieces: 0, hollows: 0 }
+  main = largest_of(volumes) else return Census { pieces: 0, hollows: 0, all: [] }
   prove main < triangles.size and mesh.is_largest(main)
   facing = volumes[main].sign()
   pieces = volumes.count((_, enclosed) => enclosed.sign() * facing > 0)
@@ -126,7 +130,14 @@ pub fn survey(triangles: [Triangle]) -> Census {
   if not hollows.is_empty() { check_hollows(triangles, shell_of, hollows, facing) }
   prove every shell in 0..triangles.size { not mesh.is_stray(shell, main) }
   proof only_hollows_take_away(mesh, main)
-  Census { pieces, hollows: hollows.size }
+  Census { pieces, hollows: hollows.size, all: list_shells(shell_of, hollows) }
+}
+
+fn list_shells(shell_of: [Size], hollows: Set<Size>) -> List<Shell> {
+  List
+    .filled_by(shell_of.size, at => Size(at))
+    .group_by(at => shell_of[at])
+    .map((shell, members) => Shell { members, is_hollow: hollows.has(shell) })
 }
 
 fn volumes_of(triangles: [Triangle], shell_of: [Size]) -> Map<Size, Integer> {

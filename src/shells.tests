@@ -3,6 +3,8 @@ import ./shapes { box, cube, inside_out, numbered, point }
 
 fn hollow(low: Int, high: Int) -> List<Triangle> { inside_out(cube(low, high)) }
 
+fn counts(census: Census) -> (Size, Size) { (census.pieces, census.hollows) }
+
 test "pieces and hollows are counted, even if the whole mesh is inside out" {
   (triangles, pieces, hollows) = each(
     (cube(0, 9), 1, 0),
@@ -11,8 +13,8 @@ test "pieces and hollows are counted, even if the whole mesh is inside out" {
     (cube(0, 9) + hollow(1, 3) + hollow(4, 8), 1, 2),
     (cube(0, 9) + hollow(1, 8) + cube(2, 7) + hollow(3, 6), 2, 2),
   )
-  expect survey(triangles) == Census { pieces, hollows }
-  expect survey(inside_out(triangles)) == Census { pieces, hollows }
+  expect counts(survey(triangles)) == (pieces, hollows)
+  expect counts(survey(inside_out(triangles))) == (pieces, hollows)
 }
 
 test "an inside-out shell is refused unless it's clear inside" {
@@ -39,5 +41,5 @@ test "an inside-out bar between two pieces is refused, though all its corners ar
 test "the order of the triangles doesn't matter" (seed: u64) {
   var triangles = cube(0, 9) + hollow(1, 8) + cube(9, 12), rng = random.new(seed)
   rng.shuffle(edit triangles)
-  expect survey(triangles) == Census { pieces: 2, hollows: 1 }
+  expect counts(survey(triangles)) == (2, 1)
 }
