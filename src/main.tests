@@ -2,7 +2,7 @@
 import server/scenarios { CommandResult, run_command, start_command, write_file }
 import ./geometry { Point, Triangle }
 import ./shapes {
-  box, cube, inside_out, moved, point, ring, scrambled, stl_text, tube, twisted_bar,
+  box, cube, flat_scrap, inside_out, moved, point, ring, scrambled, stl_text, tube, twisted_bar,
 }
 
 const bronze = "--units mm --density 8.8g/cm3 --shrinkage 4.5% --melt-loss 5%"
@@ -457,6 +457,48 @@ test "a buried surface that mostly faces inward is a hollow, even if it's twiste
   with_tool(() => {
     ran = run_job(cube(0, 200) + twisted_bar(60, 80), [])
     expect not is_refused(ran) and ran.stdout.contains("24 triangles, 1 hollow  7916.000")
+  })
+}
+
+fn far_scrap() -> List<Triangle> {
+  flat_scrap(point(2500, 2500, 2500), point(2501, 2500, 2500), point(2500, 2501, 2500))
+}
+
+test "a flat scrap far away doesn't get a twisted bar accepted" with scenarios {
+  with_tool(() => {
+    bar = moved(twisted_bar(80, 60), p => Point { x: p.x / 10, y: p.y / 10, z: p.z / 10 })
+    ran = run_job(bar + far_scrap(), [])
+    expect is_refused(ran) and ran == run_job(bar, [])
+  })
+}
+
+test "nor a core that sticks out" with scenarios {
+  with_tool(() => {
+    ran = run_job(cube(0, 10), [cube(8, 11) + far_scrap()])
+    expect is_refused(ran) and ran == run_job(cube(0, 10), [cube(8, 11)])
+  })
+}
+
+test "a sound mesh's scrap is part of its size and its triangles, and gets no warning"
+    with scenarios {
+  with_tool(() => {
+    write_file("wax.stl", stl_text(cube(0, 100) + far_scrap()).replace("shape", "bookendsolid"))
+    options = "--units mm --density 25000kg/m3 --shrinkage 0% --melt-loss 0%"
+    expect run_command("wax.stl {options}") == CommandResult {
+      stdout: """
+        The model measures 2501 x 2501 x 2500 mm.
+
+        Wax model       wax.stl, 14 triangles  1000.000  cm3
+        = Casting                              1000.000  cm3
+        = To fill                              1000.000  cm3
+        With shrinkage  / (100% - 0%)          1000.000  cm3
+        Weight to pour  x 25000 kg/m3            25.000  kg
+        With melt loss  / (100% - 0%)            25.000  kg
+
+        Charge: 25.000 kg
+
+        """,
+    }
   })
 }
 

@@ -98,6 +98,11 @@ pub fn twisted_bar(above: Int, below: Int) -> List<Triangle> {
   })
 }
 
+// Two triangles back to back, which are watertight and enclose nothing.
+pub fn flat_scrap(a: Point, b: Point, c: Point) -> List<Triangle> {
+  [Triangle { a, b, c, line: 0 }, Triangle { a, b: c, c: b, line: 0 }]
+}
+
 // Joins each rim of four corners to the next, and leaves the ends open.
 pub fn tube(rims: [List<Point>]) -> List<Triangle> {
   var triangles = List<Triangle>()
