@@ -1,4 +1,4 @@
-import ./shapes { box, cube, inside_out, moved, point, scrambled, twisted_bar }
+import ./shapes { box, cube, inside_out, moved, point, scrambled, scraps, twisted_bar }
 
 fn faults_of(wax: [Triangle], cores: [List<Triangle>]) -> List<Fault> {
   find_faults(([copy wax] + cores).map(surface => MeshFile {
@@ -119,4 +119,40 @@ test "sound pieces and their hollows misplace nothing, however they overlap" (
   hollowed = cube(-5, 215) + inside_out(cube(-3, -1)) + inside_out(cube(212, 214))
   faults = faults_of(scrambled(hollowed + boxes(covers).flatten(), seed), [])
   expect units(total(faults)) < 1e-3
+}
+
+// A scrap of any kind and size, which is among the other shapes unless it has a pose.
+data Litter { kind: u8, size: Side, pose: u64?, mesh: u8 }
+
+test "scraps change nothing that's found, in the model or in a core" (
+  litter: List<Litter>,
+  above: Step,
+) {
+  clean: List<List<Triangle>> = [
+    cube(0, 100) + twisted_bar(60 + above, 60),
+    cube(-10, 30),
+    cube(20, 50) + cube(40, 70),
+  ]
+  var littered = copy clean
+  for at, each in litter {
+    // Each is a few billionths from the last, so that no two share an edge.
+    scrap = moved(scraps()[each.kind % 4], p => Point {
+      x: p.x * each.size + at + 1,
+      y: p.y * each.size,
+      z: p.z * each.size,
+    })
+
+    littered[each.mesh % 3].append(
+      if each.pose is some(seed) { scrambled(scrap, seed) } else { scrap }
+    )
+  }
+
+  expect faults_of(littered[0], littered[1..]) == faults_of(clean[0], clean[1..])
+}
+
+test "a bar whose halves cancel is no scrap, and is found though it's away from the rest" (
+  seed: u64,
+) {
+  faults = faults_of(scrambled(cube(-100, -50) + twisted_bar(60, 60), seed), [])
+  expect (units(total(faults)) / 108_000.0 - 1.0).abs() < 0.03
 }

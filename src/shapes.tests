@@ -103,6 +103,20 @@ pub fn flat_scrap(a: Point, b: Point, c: Point) -> List<Triangle> {
   [Triangle { a, b, c, line: 0 }, Triangle { a, b: c, c: b, line: 0 }]
 }
 
+// Surfaces that enclose nothing: a triangle, a square whose two faces are cut along different
+// diagonals, a sheet with a crease, and a needle.
+pub fn scraps() -> List<List<Triangle>> {
+  (o, m, x) = (point(0, 0, 0), point(1, 0, 0), point(3, 0, 0))
+  (y, z) = (point(0, 3, 0), point(0, 0, 2))
+  creased = [(o, x, y), (x, o, z), (m, o, y), (x, m, y), (o, m, z), (m, x, z)]
+  [
+    flat_scrap(o, x, y),
+    tetrahedron(o, x, y, point(3, 3, 0)),
+    creased.map(((a, b, c)) => Triangle { a, b, c, line: 0 }),
+    flat_scrap(o, m, x),
+  ]
+}
+
 // Joins each rim of four corners to the next, and leaves the ends open.
 pub fn tube(rims: [List<Point>]) -> List<Triangle> {
   var triangles = List<Triangle>()
