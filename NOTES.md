@@ -31,8 +31,9 @@ None.
 12. Two cores may overlap where two pieces of the model do. That wax is counted twice, so it's there
     for both, and nothing is misplaced.
 13. A job without a step gets the same answer as if there were no such option.
-14. Adding a sound piece to a mesh never excuses an inside-out part that's over the thousandth, within
-    the limits that README.md gives for the estimate.
+14. Adding a sound piece or a flat scrap to a mesh never excuses an inside-out part that's over the
+    thousandth, within the limits that README.md gives for the estimate. A scrap hides no misplaced
+    volume, in the model or in a core.
 
 ## Other rules
 - Shrinkage is by volume, so the volume of the whole tree is divided by `1 - shrinkage`.
@@ -49,6 +50,9 @@ None.
 - A mesh may have several closed surfaces. Those that face the same way as the largest are added.
   One that faces the other way is subtracted as a hollow if it lies in solid material and touches no
   other surface. If not, the mesh is refused.
+- A scrap is a closed surface that encloses exactly nothing, whether it's flat or creased. It counts
+  in the model's size, in the triangles and in the bounding boxes that are warned of, but it isn't a
+  piece. A surface whose sound and inside-out parts cancel is no scrap.
 - A core's mesh must be in its place, in the model's coordinates. A `--core-volume` has no place,
   and is taken on trust, though it makes the casting smaller, and so the thousandth too.
 - A surface that passes through itself is measured, unless rule 7 refuses it. A part of a core that's

@@ -46,7 +46,7 @@ pub fn of_mesh(triangles: [Triangle]) -> Bounds {
 
 fn at(point: Point) -> Bounds { Bounds { low: point, high: point } }
 
-fn Bounds.joined(self, other: Bounds) -> Bounds {
+pub fn Bounds.joined(self, other: Bounds) -> Bounds {
   Bounds {
     low: Point {
       x: min(@low.x, other.low.x),

@@ -11,6 +11,7 @@ import ./volume { Volume, determinant, signed_specks }
 pub data Solid {
   volume: Volume,
   bounds: Bounds,
+  bounds_without_scraps: Bounds,
   is_inside_out: Bool,
   collapsed_count: Size,
   shells: Census,
@@ -54,6 +55,7 @@ pub fn measure(triangles: [Triangle]) -> Solid {
   Solid {
     volume: enclosed.abs(),
     bounds: bounds.of_mesh(surface),
+    bounds_without_scraps: shells.bounds_of(census.enclosing, surface),
     is_inside_out: enclosed.negative,
     collapsed_count: triangles.size - surface.size,
     shells: census,

@@ -44,10 +44,9 @@ pub fn find_faults(meshes: [MeshFile]) -> List<Fault> {
   // The widest go first, so that an overlap is measured on the finer of its two cores' grids.
   cores = List
     .filled_by(meshes.size - 1, at => Size(at + 1))
-    .sorted_by(core => -footprint(meshes[core].solid.bounds))
+    .sorted_by(core => -footprint(extent(meshes[core])))
   for at, core in cores {
-    earlier =
-      cores[..at].filter(other => meshes[other].solid.bounds.meets(meshes[core].solid.bounds))
+    earlier = cores[..at].filter(other => extent(meshes[other]).meets(extent(meshes[core])))
     scan(meshes, core, [model] + earlier, (place, specks) => {
       inside = place.inside
 
@@ -119,14 +118,14 @@ fn Place.leave(edit self, crossings: [Crossing]) {
 // Visits each stretch of each ray, from where it first meets `subject` to where it last does.
 // `visit` is told how `subject` and each of `others` surround it, and the specks it stands for.
 fn scan(meshes: [MeshFile], subject: Size, others: [Size], visit: fn(Place, F64)) {
-  var grid = Grid.over(meshes[subject].solid.bounds, subject)
+  var grid = Grid.over(extent(meshes[subject]), subject)
   grid.add(meshes[subject].solid, subject)
   for other in others { grid.add(meshes[other].solid, other) }
 
   specks_per_length = footprint(grid.bounds) / rays_per_footprint * F64(specks_per_cube)
   var place = Place {
     inside: List.filled(meshes.size, 0),
-    in_piece: List.filled(meshes[model].solid.shells.all.size, 0),
+    in_piece: List.filled(meshes[model].solid.shells.enclosing.size, 0),
   }
 
   for edit ray in grid.rays {
@@ -144,6 +143,9 @@ fn scan(meshes: [MeshFile], subject: Size, others: [Size], visit: fn(Place, F64)
     place.leave(ray.crossings)
   }
 }
+
+// A scrap that's far away would spread the rays until they missed everything.
+fn extent(file: MeshFile) -> Bounds { file.solid.bounds_without_scraps }
 
 fn footprint(bounds: Bounds) -> F64 {
   [width, depth, _] = bounds.sides()
@@ -219,7 +221,7 @@ fn Grid.spot(self, point: Point) -> Spot {
 
 fn Grid.add(edit self, solid: Solid, owner: Size) {
   outward = if solid.is_inside_out { -1 } else { 1 }
-  for at, shell in solid.shells.all {
+  for at, shell in solid.shells.enclosing {
     piece: u32? = if owner == model and not shell.is_hollow { u32(at) } else { none }
     for member in shell.members { @add_triangle(solid.surface[member], owner, piece, outward) }
   }

@@ -8,13 +8,15 @@ import ./bounds { Bounds, Tree, around, overlap }
 import ./contact
 import ./geometry { Point, Triangle, max_coordinate }
 import ./grouping
+import ./scrap
 import ./volume { determinant, signed_specks }
 
 // `members` are the positions of its triangles in the mesh.
 pub data Shell { members: List<Size>, is_hollow: Bool }
 
-// A shell that encloses no volume is among `all`, but is counted as neither a piece nor a hollow.
-pub data Census { pieces: Size, hollows: Size, all: List<Shell> }
+// `enclosing` has every shell but the scraps. That includes any whose sound and inside-out parts
+// cancel, though they're counted as neither pieces nor hollows.
+pub data Census { pieces: Size, hollows: Size, enclosing: List<Shell> }
 
 // `line` is where the shell's first triangle is.
 pub data InsideOut { line: Int }
@@ -94,8 +96,8 @@ pub spec fn material_specks(triangles: [Triangle], shell_of: [Size]) -> Int {
   range_list(0, triangles.size).sum(shell => Shells { triangles, shell_of }.material(shell))
 }
 
-// Counts the shells of a watertight mesh. Fails if one faces the other way, unless it lies in solid
-// material and touches no other shell.
+// Counts and lists the shells of a watertight mesh. Fails if one faces the other way, unless it
+// lies in solid material and touches no other shell.
 pub fn survey(triangles: [Triangle]) -> Census {
   spec mesh = Shells { triangles, shell_of: grouping.label(triangles) }
   claim if succeeds and not triangles.is_empty() {
@@ -118,7 +120,7 @@ pub fn survey(triangles: [Triangle]) -> Census {
 
   shell_of = grouping.label(triangles)
   volumes = volumes_of(triangles, shell_of)
-  main = largest_of(volumes) else return Census { pieces: 0, hollows: 0, all: [] }
+  main = largest_of(volumes) else return Census { pieces: 0, hollows: 0, enclosing: [] }
   prove main < triangles.size and mesh.is_largest(main)
   facing = volumes[main].sign()
   pieces = volumes.count((_, enclosed) => enclosed.sign() * facing > 0)
@@ -130,14 +132,39 @@ pub fn survey(triangles: [Triangle]) -> Census {
   if not hollows.is_empty() { check_hollows(triangles, shell_of, hollows, facing) }
   prove every shell in 0..triangles.size { not mesh.is_stray(shell, main) }
   proof only_hollows_take_away(mesh, main)
-  Census { pieces, hollows: hollows.size, all: list_shells(shell_of, hollows) }
+  Census {
+    pieces,
+    hollows: hollows.size,
+    enclosing: without_scraps(triangles, shell_of, volumes, hollows),
+  }
 }
 
-fn list_shells(shell_of: [Size], hollows: Set<Size>) -> List<Shell> {
+fn without_scraps(
+  triangles: [Triangle],
+  shell_of: [Size],
+  volumes: Map<Size, Integer>,
+  hollows: Set<Size>,
+) -> List<Shell> {
   List
     .filled_by(shell_of.size, at => Size(at))
     .group_by(at => shell_of[at])
-    .map((shell, members) => Shell { members, is_hollow: hollows.has(shell) })
+    .filter_map((shell, members) => {
+      is_scrap =
+        volumes[shell].is_zero() and scrap.encloses_nothing(members.map(at => triangles[at]))
+      if is_scrap { none } else { Shell { members, is_hollow: hollows.has(shell) } }
+    })
+}
+
+// The box around some shells of a mesh.
+pub fn bounds_of(shells: [Shell], triangles: [Triangle]) -> Bounds {
+  require not shells.is_empty()
+
+  var box = bounds.of_triangle(triangles[shells[0].members[0]])
+  for shell in shells {
+    for at in shell.members { box = box.joined(bounds.of_triangle(triangles[at])) }
+  }
+
+  box
 }
 
 fn volumes_of(triangles: [Triangle], shell_of: [Size]) -> Map<Size, Integer> {
