@@ -900,6 +900,21 @@ test "an option that's missing, repeated or wrong gives no charge" with scenario
   })
 }
 
+test "a density in the wrong unit is refused, with the range that it has to be in" with scenarios {
+  with_tool(() => {
+    density = each("8.800kg/m3", "0.318g/cm3", "8800g/cm3", "8.8lb/in3")
+    ran = run_command("model.stl {bronze.replace("8.8g/cm3", density)}")
+    expect ran.exit_code == 2 and ran.stdout == "" and ran.stderr.contains("--density")
+    expect ran.stderr.contains("from 1 g/cm3 to 25 g/cm3")
+  })
+}
+
+test "the help gives the range of densities" with scenarios {
+  with_tool(() => {
+    expect run_command("--help").stdout.contains("from 1 g/cm3 to 25 g/cm3")
+  })
+}
+
 test "a reader that goes away ends the tool with 141" with scenarios {
   with_tool(() => {
     process = start_command("model.stl {bronze}")
