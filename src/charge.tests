@@ -137,6 +137,9 @@ test "the charge agrees with a pocket calculator, in any units" (
   shrinkage: Percent,
   melt_loss: Percent,
 ) {
+  // The alloy weighs from 1.47 to 24.5 g/cm3, whatever unit it's given in.
+  unit_in_grams_per_cc = grams(density.1) / centimetres(density.2).powi(3)
+  amount = ((1.0 + 0.47 * F64(density.0)) / unit_in_grams_per_cc * 1e9).round()
   job = Job {
     ..litre(),
     model: cubic_units(casting + cores.sum()),
@@ -145,7 +148,7 @@ test "the charge agrees with a pocket calculator, in any units" (
     length_unit: units.0,
     weight_unit: units.1,
     density: Density {
-      amount: density.0 * billionths.one,
+      amount: amount.to_int() else panic("too large"),
       weight: density.1,
       per_cubic: density.2,
     },
@@ -155,7 +158,7 @@ test "the charge agrees with a pocket calculator, in any units" (
 
   var space = F64(casting)
   for (length, diameter) in sprues { space += pi * (F64(diameter) / 2.0).powi(2) * F64(length) }
-  grams_per_cc = F64(density.0) * grams(density.1) / centimetres(density.2).powi(3)
+  grams_per_cc = amount / 1e9 * unit_in_grams_per_cc
   solid = space * centimetres(units.0).powi(3) * grams_per_cc / grams(units.1)
   expected = 1000.0 * solid / (F64(100 - shrinkage) / 100.0) / (F64(100 - melt_loss) / 100.0)
 

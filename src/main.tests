@@ -947,8 +947,8 @@ table Weight | size: Int {
 data Taper { length: Small, top: Small, bottom: Small? }
 
 // A job as a user would give it. Each meshed core is a bar of that length and 1 x 1 across, and the
-// model is a box of 7 x `height` x 101 around them. The other amounts are in tenths, unless their
-// types say otherwise.
+// model is a box of 7 x `height` x 101 around them. The other amounts are in tenths, apart from the
+// density and those whose types say otherwise.
 data Order {
   height: Small,
   meshed_cores: Few,
@@ -967,6 +967,19 @@ data Order {
 
 fn tenths(count: Int) -> Text { "{count / 10}.{count % 10}" }
 
+// The least and the most billionths of a unit that are from 1 to 25 g/cm3.
+fn density_range(weight: Weight, per_cubic: Length) -> (Int, Int) {
+  water = i128(per_cubic.size.pow(3)) * 100_000_000
+  (Int((water + weight.size - 1) / weight.size), Int(25 * water / weight.size))
+}
+
+// An order's density, in billionths. Its 99 values run from one end of that range to the other.
+fn Order.density_amount(self) -> Int {
+  (place, weight, per_cubic) = @density
+  (least, most) = density_range(weight, per_cubic)
+  least + (most - least) * (place - 1) / 98
+}
+
 fn Taper.option(self) -> Text {
   cylinder = "{tenths(@length)}x{tenths(@top)}"
   if @bottom is some(bottom) { "{cylinder}to{tenths(bottom)}" } else { cylinder }
@@ -974,9 +987,9 @@ fn Taper.option(self) -> Text {
 
 fn run_order(order: Order, extras: Str = "") -> CommandResult {
   write_file("wax.stl", stl_text(box(point(0, 0, 0), point(7, order.height, 101))))
-  (amount, weight, per_cubic) = order.density
+  (_, weight, per_cubic) = order.density
   var command = "wax.stl --units {order.length.word} --weight-units {order.weight.name}"
-  command += " --density {tenths(amount)}{weight.name}/{per_cubic.word}3"
+  command += " --density {order.density_amount()}e-9{weight.name}/{per_cubic.word}3"
   command += " --shrinkage {tenths(order.shrinkage)}% --melt-loss {tenths(order.melt_loss)}%"
   for at, length in order.meshed_cores {
     bar = box(point(2 * at + 1, 1, 1), point(2 * at + 2, 2, 1 + length))
@@ -1048,10 +1061,11 @@ fn figures_by_hand(order: Order, copies: Int) -> List<Text> {
   for channel in trunk { to_fill = to_fill.plus(channel) }
   hot = to_fill.times(1000, 1000 - order.shrinkage)
 
-  (amount, weight, per_cubic) = order.density
+  (_, weight, per_cubic) = order.density
   to_pour = hot
     .times(order.length.size.pow(3), per_cubic.size.pow(3))
-    .times(amount * weight.size, 10 * order.weight.size)
+    .times(order.density_amount(), 1_000_000_000)
+    .times(weight.size, order.weight.size)
   to_melt = to_pour.times(1000, 1000 - order.melt_loss)
   for_scale = order.scale_step.map(step => to_melt.up_to_step(step))
   var weights: List<Ratio> = [to_pour, to_melt]

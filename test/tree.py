@@ -21,13 +21,13 @@ def run(side, options):
     return subprocess.run(command, capture_output=True, text=True)
 
 
-# Every size and count is at its limit. A cubic metre of this metal weighs 10^36 kg.
+# Every size and count is at its limit. A cubic metre of this metal weighs 25,000 kg.
 cone = "1e27x1e27to5e26"
-heaviest = f"--units m --density 1e27kg/mm3 --cup {cone}"
+heaviest = f"--units m --density 25e-6kg/mm3 --cup {cone}"
 heaviest += f" --sprue 1000@{cone} --runner 1000@{cone}" * CHANNELS
 cone_volume = PI * 10**81 * Fraction(7, 4) / 12
 to_fill = 1000 * Fraction(10**27, 6) + (1001 * 1000 * CHANNELS + 1) * cone_volume
-charge = "%d.%03d kg" % divmod(math.ceil(to_fill * 10**36 * 2 * 1000), 1000)
+charge = "%d.%03d kg" % divmod(math.ceil(to_fill * 25_000 * 2 * 1000), 1000)
 
 ran = run("1e9", heaviest)
 assert ran.returncode == 0 and ran.stdout.endswith(f"Charge: {charge}\n"), ran.stderr
@@ -38,14 +38,14 @@ assert charge in ran.stderr and "room for 0 copies" in ran.stderr, ran.stderr
 
 # The largest step, and the one just under it, which doesn't divide a power of ten.
 for step in [10**30, 10**30 - 1]:
-    stepped = math.ceil(to_fill * 10**36 * 2 * 1000 / step) * step
+    stepped = math.ceil(to_fill * 25_000 * 2 * 1000 / step) * step
     ran = run("1e9", heaviest + f" --scale-step {step}e-3")
     assert ran.stdout.endswith("Charge: %d.%03d kg\n" % divmod(stepped, 1000)), ran.stderr
 
-# The smallest model has 10^-27 / 6 mm3, and each mm3 of the lightest metal weighs 10^-21 kg.
-ran = run("1e-9", "--units mm --density 1e-9g/m3 --crucible 1e27kg")
-assert ran.stdout.endswith(f"room for {3 * 10**75} copies\n"), ran.stdout + ran.stderr
+# The smallest model has 10^-27 / 6 mm3, and each mm3 of the lightest metal weighs 10^-6 kg.
+ran = run("1e-9", "--units mm --density 1e6g/m3 --crucible 1e27kg")
+assert ran.stdout.endswith(f"room for {3 * 10**60} copies\n"), ran.stdout + ran.stderr
 
 # This crucible holds just one step, which is 0.6 of it.
-ran = run("1e-9", "--units mm --density 1e-9g/m3 --crucible 1e27kg --scale-step 6e26")
-assert ran.stdout.endswith(f"room for {18 * 10**74} copies\n"), ran.stdout + ran.stderr
+ran = run("1e-9", "--units mm --density 1e6g/m3 --crucible 1e27kg --scale-step 6e26")
+assert ran.stdout.endswith(f"room for {18 * 10**59} copies\n"), ran.stdout + ran.stderr
