@@ -1086,6 +1086,18 @@ fn figures_by_hand(order: Order, copies: Int) -> List<Text> {
     + weights.map(metal => "{metal.figure(:ceiling)} {order.weight.name}")
 }
 
+test "a density is good from 1 to 25 g/cm3, and not a billionth beyond, in any unit"
+    with scenarios {
+  (weight, per_cubic) = (each(Weight.all), each(Length.all))
+  (least, most) = density_range(weight, per_cubic)
+  with_tool(() => {
+    for (amount, exit_code) in [(1, 2), (least - 1, 2), (least, 0), (most, 0), (most + 1, 2)] {
+      density = "{amount}e-9{weight.name}/{per_cubic.word}3"
+      expect run_command("model.stl {bronze.replace("8.8g/cm3", density)}").exit_code == exit_code
+    }
+  })
+}
+
 test "every figure of the report is the one worked by hand, in any units" (order: Order)
     with scenarios {
   scenarios.run(main, autostart: false, () => {

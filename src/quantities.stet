@@ -34,7 +34,10 @@ pub const hundred_percent = 100 * billionths.one
 pub type Positive = i128 where it > 0
 pub type Count = Int where 1 <= it <= 1000
 pub data Allowance { percent: Int } where 0 <= percent < hundred_percent
+
 pub data Density { amount: Positive, weight: WeightUnit, per_cubic: LengthUnit }
+  where could_be_an_alloy(amount, weight, per_cubic)
+
 pub data CoreVolume { cubic_units: Positive }
 pub data Copies { count: Count }
 pub data Capacity { amount: Positive, unit: WeightUnit }
@@ -45,6 +48,14 @@ pub data Cone { length: Positive, first_diameter: Positive, second_diameter: Pos
 
 // One or more channels of the same size.
 pub data Channel { count: Count, cone: Cone }
+
+// Whether a density is from 1 to 25 g/cm3. Any other was most likely given in the wrong unit.
+fn could_be_an_alloy(amount: Positive, weight: WeightUnit, per_cubic: LengthUnit) -> Bool {
+  // Water, at 1 g/cm3, has a thousand billionths of a microgram in each cubic micrometre.
+  side = i128(per_cubic.micrometres)
+  water = 1000 * side * side * side
+  amount <= 25 * water / weight.micrograms and amount * weight.micrograms >= water
+}
 
 fn read_positive(text: Str, rounding: Round) -> Positive? {
   Positive.of(try billionths.parse(text, rounding))

@@ -15,6 +15,11 @@ test "a density needs its unit" {
     is none
 }
 
+test "a density's range is judged as it's read, to nine places" {
+  expect Density.read(each("0.9999999991g/cm3", "24.9999999999g/cm3")) is not none
+  expect Density.read(each("0.999999999g/cm3", "25.0000000001g/cm3", "1e27kg/mm3")) is none
+}
+
 test "a channel is a length and then a diameter" {
   cone = Cone {
     length: 120_000_000_000,
