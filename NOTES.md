@@ -72,7 +72,9 @@ None.
   crucible's are dropped, so one that's under a billionth of its unit is refused as 0. A step
   is never rounded: any digit but 0 after its third place, however far down, gets it refused.
 - A step is written like any other number, so `5e-2` is good. It takes no unit.
-- Densities, core volumes and a channel's sizes are above 0. Allowances are from 0% to under 100%.
+- A density is judged against its range as it's read, to nine places, so `0.9999999999g/cm3` is good
+  and `25.0000000001g/cm3` isn't.
+- Core volumes and a channel's sizes are above 0. Allowances are from 0% to under 100%.
 - A count may have leading zeros, but no sign, point or exponent. The cup refuses even `1@`.
 - A counted channel takes exactly as much metal as that many given one by one.
 - A density or a crucible's weight may have a space before its unit.

@@ -31,7 +31,7 @@ That prints:
 | Option | Meaning |
 |-|-|
 | `--units` | Required. `mm`, `cm`, `m` or `in`, for every mesh, core and channel |
-| `--density` | Required. Of the solid alloy, with its unit: `8.8g/cm3`, `8800kg/m3`, `0.318lb/in3` |
+| `--density` | Required. Of the solid alloy, with its unit: `8.8g/cm3`, `8800kg/m3`, `0.318lb/in3`. It has to be from 1 g/cm3 to 25 g/cm3, in whatever unit, and both ends are good |
 | `--shrinkage` | Required, with its `%`. The share of its **volume** that the metal loses as it cools. A linear 1.5% is about 4.5% |
 | `--melt-loss` | Required, with its `%`. The share of the charge that's lost in melting |
 | `--core FILE` | A core's mesh, in its place in the model's coordinates. Repeat it for more |
@@ -170,6 +170,8 @@ the wax you really have isn't proved:
 - No report is printed if an option or any file is refused, or if the cores add up to the model or
   more. Nor is one printed unless all the meshes were searched, and the faults that were found add
   up to no more than a thousandth of the casting. Finding them is only tested.
+- No report is printed for a density below 1 g/cm3 or above 25 g/cm3. That those between are accepted
+  is only tested.
 - Once the meshes are measured, a job is refused for only three reasons: cores that use up the model,
   too much misplaced volume, or a charge that's more than the crucible holds.
 - Once its options are accepted, a job exits with 0 only if its report was written, and with 3 if

@@ -18,6 +18,7 @@ import ./volume { Volume }
 // Works out how much bronze to melt for a wax model, from its mesh in text STL.
 // A SIZE is [COUNT@]LENGTHxDIAMETER[toDIAMETER], as in 120x10, 120x14to10 or 4@80x6.
 // Two diameters make a cut-off cone. A COUNT is from 1 to 1000.
+// A DENSITY is from 1 g/cm3 to 25 g/cm3, whatever unit it's given in.
 // With a crucible, it says how many copies there's room for, and refuses a tree that won't fit.
 data Options {
   model: cli.File,

@@ -93,7 +93,8 @@ pub Allowance is Shown, FromText {
 }
 
 pub Density is Shown, FromText {
-  misfit = "has to be above 0 and have its unit, as in 8.8g/cm3, 8800kg/m3 or 0.318lb/in3"
+  misfit =
+    "has to be from 1 g/cm3 to 25 g/cm3 and have its unit, as in 8.8g/cm3, 8800kg/m3 or 0.318lb/in3"
 
   fn text(self) -> Text {
     "{billionths.text(@amount)} {@weight.name}/{@per_cubic.symbol}3"
@@ -103,6 +104,7 @@ pub Density is Shown, FromText {
     (above, some(below)) = text.cut('/') else return none
     per_cubic = try LengthUnit.read(try below.strip_suffix("3"))
     (amount, weight) = try read_weight(above, :ceiling)
+    if not could_be_an_alloy(amount, weight, per_cubic) { return none }
     Density { amount, weight, per_cubic }
   }
 }
