@@ -106,6 +106,22 @@ test "an inside-out shell is a hollow if it's within the model, and is refused i
   })
 }
 
+const stray_advice =
+  "if it's a hollow, move it clear or merge it with what it touches, but don't flip it; if it's "
+    + "solid, flip its triangles"
+
+test "a hollow with a peg through its wall is refused, with a warning not to flip it"
+    with scenarios {
+  with_tool(() => {
+    peg = box(point(40, 40, 90), point(60, 60, 150))
+    expect run_job(cube(0, 100) + inside_out(cube(4, 96)) + peg, []) == refused(
+      1,
+      "wax.stl: the surface that begins at line 86 faces the other way from the main one, but "
+        + "isn't a hollow that lies clear inside it; {stray_advice}",
+    )
+  })
+}
+
 test "a slanted ring is charged for less its hollow, but not less a piece in its hole" (seed: u64)
     with scenarios {
   scenarios.run(main, autostart: false, () => {
