@@ -122,6 +122,24 @@ test "a hollow with a peg through its wall is refused, with a warning not to fli
   })
 }
 
+// The file can't say which of the two the surface is, so the advice has to be safe for both.
+test "whatever a hollow touches, in a model or a core, the advice is not to flip it" (seed: u64)
+    with scenarios {
+  // A peg through its wall, a post on its floor, another hollow, and a scrap.
+  obstacle = each(
+    box(point(4, 4, 7), point(6, 6, 15)),
+    box(point(4, 4, 2), point(6, 6, 5)),
+    inside_out(cube(7, 9)),
+    flat_scrap(point(5, 5, 5), point(5, 5, 15), point(5, 6, 15)),
+  )
+  mesh = scrambled(cube(0, 10) + inside_out(cube(2, 8)) + obstacle, seed)
+  scenarios.run(main, autostart: false, () => {
+    for ran in [run_job(mesh, []), run_job(cube(0, 20), [mesh])] {
+      expect ran.exit_code == 1 and ran.stdout == "" and ran.stderr.ends_with("; {stray_advice}\n")
+    }
+  })
+}
+
 test "a slanted ring is charged for less its hollow, but not less a piece in its hole" (seed: u64)
     with scenarios {
   scenarios.run(main, autostart: false, () => {
