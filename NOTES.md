@@ -49,7 +49,8 @@ None.
 - A mesh that's wholly inside out is measured as if it weren't. One with no volume is refused.
 - A mesh may have several closed surfaces. Those that face the same way as the largest are added.
   One that faces the other way is subtracted as a hollow if it lies in solid material and touches no
-  other surface. If not, the mesh is refused.
+  other surface. If not, the mesh is refused. The advice is then to flip it only if it's solid, and
+  to move it clear or merge it if it's a hollow.
 - A scrap is a closed surface that encloses exactly nothing, whether it's flat or creased. It counts
   in the model's size, in the triangles and in the bounding boxes that are warned of, but it isn't a
   piece. A surface whose sound and inside-out parts cancel is no scrap.

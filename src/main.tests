@@ -101,7 +101,7 @@ test "an inside-out shell is a hollow if it's within the model, and is refused i
     expect run_command("stray.stl {bronze}") == refused(
       1,
       "stray.stl: the surface that begins at line 86 faces the other way from the main one, but "
-        + "isn't a hollow that lies clear inside it; flip its triangles, or move it",
+        + "isn't a hollow that lies clear inside it; {stray_advice}",
     )
   })
 }

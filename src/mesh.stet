@@ -98,7 +98,8 @@ pub fn Refusal.message(self) -> Text {
     }
     :inside_out(line) =>
       "the surface that begins at line {line} faces the other way from the main one, but isn't a "
-        + "hollow that lies clear inside it; flip its triangles, or move it"
+        + "hollow that lies clear inside it; if it's a hollow, move it clear or merge it with what "
+        + "it touches, but don't flip it; if it's solid, flip its triangles"
     :no_volume => "the mesh encloses no volume"
   }
 }
