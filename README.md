@@ -170,8 +170,8 @@ the wax you really have isn't proved:
 - No report is printed if an option or any file is refused, or if the cores add up to the model or
   more. Nor is one printed unless all the meshes were searched, and the faults that were found add
   up to no more than a thousandth of the casting. Finding them is only tested.
-- No report is printed for a density below 1 g/cm3 or above 25 g/cm3. That those between are accepted
-  is only tested.
+- No charge is worked from a density below 1 g/cm3 or above 25 g/cm3, and the check of that range
+  passes all those between, in any unit.
 - Once the meshes are measured, a job is refused for only three reasons: cores that use up the model,
   too much misplaced volume, or a charge that's more than the crucible holds.
 - Once its options are accepted, a job exits with 0 only if its report was written, and with 3 if

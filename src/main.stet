@@ -79,14 +79,6 @@ spec fn cores_asked_for(options: Options, meshes: [MeshFile]) -> Int {
     + options.core_volume.sum(core => core.cubic_units * 6_000_000_000_000_000_000)
 }
 
-// A cubic centimetre weighs from `least` to `most` grams.
-spec fn weighs_between(density: Density, least: Int, most: Int) -> Bool {
-  (cm, side) = (LengthUnit.centimetre.micrometres, density.per_cubic.micrometres)
-  weight = Int(density.amount) * density.weight.micrograms * cm * cm * cm
-  gram = 1_000_000_000 * WeightUnit.g.micrograms * side * side * side
-  least * gram <= weight <= most * gram
-}
-
 spec fn overfills_crucible(options: Options, steps: Steps) -> Bool {
   options.crucible is some(capacity)
     and not crucible.holds(capacity, steps.charge_thousandths.value(), options.weight_units)
@@ -105,9 +97,6 @@ claim before print_report(_, _, job, _, _) {
 claim before print_report(_, _, job, steps, _) {
   core_specks(job) < job.model.value() and is_just_enough(job, steps.charge_thousandths.value())
 }
-
-// Nor is one printed for a metal that's lighter than 1 g/cm3, or heavier than 25.
-claim before print_report(_, _, job, _, _) { weighs_between(job.density, 1, 25) }
 
 // Nor is one printed until all the meshes have been searched for misplaced volume, and no more than
 // a thousandth of the casting was found.

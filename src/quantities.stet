@@ -49,8 +49,16 @@ pub data Cone { length: Positive, first_diameter: Positive, second_diameter: Pos
 // One or more channels of the same size.
 pub data Channel { count: Count, cone: Cone }
 
-// Whether a density is from 1 to 25 g/cm3. Any other was most likely given in the wrong unit.
+// A density that no alloy has was most likely given in the wrong unit.
 fn could_be_an_alloy(amount: Positive, weight: WeightUnit, per_cubic: LengthUnit) -> Bool {
+  // A cubic centimetre weighs from 1 to 25 grams. Each weight is multiplied by the other's
+  // divisors.
+  spec cm = LengthUnit.centimetre.micrometres
+  spec unit = per_cubic.micrometres
+  spec weighs = Int(amount) * weight.micrograms * cm * cm * cm
+  spec gram = 1_000_000_000 * WeightUnit.g.micrograms * unit * unit * unit
+  claim result == (gram <= weighs <= 25 * gram)
+
   // Water, at 1 g/cm3, has a thousand billionths of a microgram in each cubic micrometre.
   side = i128(per_cubic.micrometres)
   water = 1000 * side * side * side
