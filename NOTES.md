@@ -1,7 +1,8 @@
 # Notes
 
 ## Open questions about the spec
-None.
+- Is a twisted surface that's wholly buried, and mostly faces inward, a hollow? It could as well be a
+  piece that's mostly inside out, and the file can't tell. I've kept it a hollow, as README.md says.
 
 ## Rules that must always hold
 1. The metal that's left after melt loss and shrinkage fills every copy, sprue and runner, and the

@@ -117,10 +117,12 @@ that would fit without it.
 
 Volume is misplaced when it's subtracted where there's no wax left to take: a core outside the wax
 or in its hollow, a core overlapping itself or another, or a part of the model that's inside out.
-Where a piece passes through itself, its inside-out part counts, once, even if another piece covers it.
 It's added up over one casting (the model less all its cores), whatever the tree. If it's more than a
 thousandth of that, the job is refused, with the largest faults and their files. Cores that lie flush
 with the wax, or only touch each other, are accepted.
+
+Where a piece of the model passes through itself, its inside-out part is misplaced even if another
+piece covers it, and it counts once. Hollows, and sound pieces that overlap, aren't misplaced.
 
 **How short an accepted job may pour.** Misplaced cores can leave it short by a thousandth of the
 casting. A part of the model that's inside out is subtracted when it should be added, so that can
@@ -134,14 +136,16 @@ leave it short by **two thousandths**, or 20 g in 10 kg. Whatever the estimate m
 - An inside-out part that's buried in the wax of its own piece. The report shows no sign of that.
 
 **What the estimate can miss.** It follows a grid of rays through each mesh's bounding box, about
-a two-hundredth of the box's width and depth apart. Scraps that enclose nothing, such as two triangles
-back to back, are left out of that box, and change nothing that's found. On the shapes tested it's
-within 3%, so a job that's this near the limit may go either way. It has no guaranteed accuracy:
+a two-hundredth of the box's width and depth apart. Scraps that enclose nothing, such as two
+triangles back to back, are left out of that box, and change nothing that's found. On the shapes
+tested it's within 3%, so a job that's this near the limit may go either way. It has no guaranteed
+accuracy:
 
 - A fault that's narrower than the space between two rays can be missed, or be counted too large
   and get a sound job refused. That matters most when a file's pieces are small and far apart: a
   10 mm piece that's 5 m from the rest can be missed entirely. Give such cores a file each. A long
-  spike spreads the rays in the same way, and a scrap that encloses anything at all is a piece.
+  spike spreads the rays in the same way. So does a scrap that rounding has left not quite flat,
+  which is a piece, and is warned of as one.
 - So can a thin sheet that lies along the rays. The rays lean, so this can't happen on a face that's
   square to an axis.
 - A `--core-volume` has no place, so nothing checks it. If it's too large, the pour is short by all
@@ -200,14 +204,16 @@ the wax you really have isn't proved:
 
 ## What's only tested
 
-- Reading STL files, numbers and options: that good ones are read whole, and bad ones are refused.
+- Reading STL files, numbers and options: that good ones are read whole, and bad ones are refused,
+  and that a file is read whole or refused whichever of its line breaks were lost.
 - The report's rows above the `Charge:` line, "For the scale" among them, which are compared with
   exact fractions in all the units, and its counts.
 - The weights that are shown in the `Crucible:` line and in the crucible's refusal, that the refusal
   reaches standard error, and that every other error comes before it.
 - The estimate of misplaced volume, that it counts no subtraction twice, and which files it blames.
   It's tried on drawn cores, folds and slivers in many poses, on both sides of the limit, and on
-  folds that other pieces cover. So is telling a scrap from a piece, and that a scrap changes nothing.
+  folds that other pieces cover.
+- Telling a scrap from a piece, and that a scrap changes nothing that the estimate finds.
 - The warnings.
 - That the figure for pi is above the true one, by less than 10^-18.
 - That the sum of tetrahedra is the space inside the mesh, that turning or mirroring doesn't change
