@@ -1,40 +1,31 @@
 # Notes
 
-## Open questions about the spec
-- Is a twisted surface that's wholly buried, and mostly faces inward, a hollow? It could as well be a
-  piece that's mostly inside out, and the file can't tell. I've kept it a hollow, as README.md says.
-
 ## Rules that must always hold
 1. The metal that's left after melt loss and shrinkage fills every copy, sprue and runner, and the
    cup. No channel is ever taken as smaller than it truly is.
 2. I'm never told to melt more than that takes, apart from rounding up the last digit. With a scale's
    step, the charge is instead the least whole number of steps that fills everything. Either is
    done once, for the whole tree.
-3. A mesh is measured only if each edge joins exactly two triangles that face the same way.
-   Otherwise I'm shown every bad edge, and no good one.
-4. Cores that use up the whole model are an error, however large the rest of the tree is.
-5. A mesh's volume doesn't depend on where it sits, and a piece that's inside out never takes metal
-   away from the rest.
-6. A file or an option that can't be read gives me an error, and never a charge. A file is measured
+3. A file or an option that can't be read gives me an error, and never a charge. A file is measured
    whole or refused, whichever of its line breaks were lost.
-7. When more than a thousandth of the casting is found to be misplaced, I get an error and never a
-   charge. Volume is misplaced if it's subtracted where there's no wax left to take. It's added up
-   over the model and all its cores, and no subtraction is counted twice. It's judged on one
-   casting, whatever the tree. Where a piece of the model passes through itself, its inside-out part
-   is misplaced, once, even if another piece covers it.
-8. Once the meshes are measured, rules 4, 7 and 10 are the only reasons to refuse a job.
-9. The casting is the model less all its cores, each one whole. What's found to be misplaced never
-   changes the charge of a job that's accepted.
-10. No report gives a charge that, as printed, weighs more than my crucible holds. With a step,
-    that's the rounded charge.
-11. The room is exact: that many copies would fit with the same runners, cup and step (unless it's
-    0), and one more wouldn't.
-12. Two cores may overlap where two pieces of the model do. That wax is counted twice, so it's there
-    for both, and nothing is misplaced.
-13. A job without a step gets the same answer as if there were no such option.
-14. Adding a sound piece or a flat scrap to a mesh never excuses an inside-out part that's over the
-    thousandth, within the limits that README.md gives for the estimate. A scrap hides no misplaced
-    volume, in the model or in a core.
+4. A mesh is measured only if each edge joins exactly two triangles that face the same way.
+   Otherwise I'm shown every bad edge, and no good one.
+5. A mesh's volume doesn't depend on where it sits.
+6. The casting is the model less all its cores, each one whole, whatever is found to be misplaced.
+   Cores that use up the whole model are an error, however large the rest of the tree is.
+7. When more than a thousandth of one casting is found to be misplaced, I get an error and never a
+   charge, whatever the tree. Volume is misplaced if it's subtracted where there's no wax left to
+   take. Where two pieces of the model overlap, that wax is counted twice, so it's there for two
+   cores. What's misplaced is added up over the model and all its cores, no subtraction is counted
+   twice, and a scrap in any of them hides nothing.
+8. Wax that's inside out never takes metal from the rest unnoticed, within the limits that README.md
+   gives. A piece that's wholly inside out gets its mesh refused. A fold in the model is misplaced,
+   once, and adding a sound piece or a scrap never excuses it. A piece that covers a fold still has
+   all of its own wax there for a core to take.
+9. No report gives a charge that, as printed, weighs more than my crucible holds. The room is exact:
+   that many copies would fit with the same runners and cup (unless it's 0), and one more wouldn't.
+   With a step, both are judged by the rounded charge.
+10. Once the meshes are measured, rules 6, 7 and 9 are the only reasons to refuse a job.
 
 ## Other rules
 - Shrinkage is by volume, so the volume of the whole tree is divided by `1 - shrinkage`.
@@ -57,14 +48,15 @@
   piece. A surface whose sound and inside-out parts cancel is no scrap.
 - A core's mesh must be in its place, in the model's coordinates. A `--core-volume` has no place,
   and is taken on trust, though it makes the casting smaller, and so the thousandth too.
+- A fold is the inside-out part of a surface that passes through itself. A twisted surface that's
+  wholly buried, and mostly faces inward, is a hollow.
 - A surface that passes through itself is measured, unless rule 7 refuses it. A part of a core that's
   inside out subtracts nothing, so it isn't misplaced, and it makes up for nothing that is.
-- A piece that covers another's inside-out part still has all of its wax there for a core to take.
-- Every other error in the options, the meshes or the cores comes before rule 7's, and rule 10's
+- Every other error in the options, the meshes or the cores comes before rule 7's, and rule 9's
   comes last of all.
 - Rule 7's refusal gives the largest fault first, and then each other that's over a ten-thousandth of
   the casting. Cores that overlap outside the wax are each reported as outside it.
-- Rule 10's refusal gives the weight needed in `--weight-units`, rounded up to any step, and the
+- Rule 9's refusal gives the weight needed in `--weight-units`, rounded up to any step, and the
   crucible's in its own unit.
 - A warning doesn't change the charge or the exit code. There's one for a mesh of several pieces,
   and one for a core whose bounding box leaves the model's.
