@@ -2,7 +2,8 @@
 import server/scenarios { CommandResult, run_command, start_command, write_file }
 import ./geometry { Point, Triangle }
 import ./shapes {
-  box, cube, flat_scrap, inside_out, moved, point, ring, scrambled, stl_text, tube, twisted_bar,
+  box, coil, crossed_box, cube, far_scrap, flat_scrap, hollow_cube, hollow_ring, inside_out, moved,
+  point, poking_core, ring, scrambled, sloping_box, stl_text, sunken_core, twisted_bar, wavy_bar,
 }
 
 const bronze = "--units mm --density 8.8g/cm3 --shrinkage 4.5% --melt-loss 5%"
@@ -209,8 +210,6 @@ const core_advice =
   "put the core in its place, trim it to the wax, or give the part that displaces wax by "
     + "--core-volume"
 
-fn hollow_cube() -> List<Triangle> { cube(0, 100) + inside_out(cube(15, 85)) }
-
 // This casting needs 657 cm3, and the core would be taken from that a second time.
 test "a core that fills a hollow which the wax already has is refused" with scenarios {
   with_tool(() => {
@@ -237,12 +236,6 @@ test "two cores that overlap are refused, and both are named" with scenarios {
     expect is_refused(ran) and ran.stderr.contains(core_advice)
     expect ran.stderr.contains("core0.stl overlaps core1.stl")
   })
-}
-
-// Two sides of this box cross. That leaves lobes of 2000 and 500 cm3, and the upper is inside out.
-fn crossed_box() -> List<Triangle> {
-  upright = box(point(-100, -100, 0), point(100, 100, 150))
-  moved(upright, p => if p.z == 0 { p } else { Point { ..p, x: -p.x / 2 } })
 }
 
 test "a model with a lobe that's inside out is refused" with scenarios {
@@ -312,22 +305,13 @@ test "cores that are flush with the wax and touch each other are accepted" with 
 
 test "a core that's out by a rounding is accepted, and is subtracted whole" with scenarios {
   with_tool(() => {
-    core = box(Point { ..point(10, 10, 0), z: -1_000_000 }, point(90, 90, 90))
-    ran = run_job(cube(0, 100), [core])
+    ran = run_job(cube(0, 100), [sunken_core(1)])
     expect not is_refused(ran) and ran.stdout.contains("576.006  cm3")
     expect ran.stdout.ends_with(
       "Charge: 4.113 kg\nWarning: core0.stl reaches outside the model; if the core really sticks "
         + "out, the pour may be short.\n"
     )
   })
-}
-
-// A core for a metre cube, which leaves five thin walls and pokes through the sixth. Both sizes are
-// in micrometres. Each of `wall` leaves about 5 cm3 of casting, and each of `reach` misplaces 1
-// cm3.
-fn poking_core(wall: Int, reach: Int) -> List<Triangle> {
-  (near, far) = (wall * 1_000_000, (1_000_000 - wall) * 1_000_000)
-  box(Point { x: -reach * 1_000_000, y: near, z: near }, Point { x: far, y: far, z: far })
 }
 
 test "an upright sliver that's over a thin casting's thousandth is refused" with scenarios {
@@ -387,9 +371,6 @@ fn Block.new(spans: [(Start, Extent); 3]) -> Block {
   }
 }
 
-// This has 504 cubic units of wax.
-fn hollow_ring() -> List<Triangle> { ring() + inside_out(cube(1, 3)) }
-
 fn is_in_hollow_ring(cell: [Int; 3]) -> Bool {
   [i, j, k] = cell
   is_in_hole = 4 <= i < 8 and 4 <= j < 8
@@ -430,20 +411,6 @@ test "a job is refused just if over a thousandth is misplaced, with each subtrac
   })
 }
 
-// A square bar that runs twice around a square, and is `rise` higher the second time. Its one
-// surface passes through itself.
-fn coil(rise: Int) -> List<Triangle> {
-  square = [(-1, -1), (1, -1), (1, 1), (-1, 1)]
-  sections = List.filled_by(9, at => {
-    (x, y) = square[at % 4]
-    [(6, 0), (2, 0), (2, 4), (6, 4)].map(((reach, z)) => {
-      point(reach * x, reach * y, z + at % 8 / 4 * rise)
-    })
-  })
-
-  tube(sections)
-}
-
 test "a core that takes the same wax away twice is refused" (rise: Extent, seed: u64)
     with scenarios {
   scenarios.run(main, autostart: false, () => {
@@ -456,12 +423,9 @@ test "a core that takes the same wax away twice is refused" (rise: Extent, seed:
   })
 }
 
-// The top of this box slopes down through its floor. That leaves wedges of 333 and 83 cm3, and the
-// second is inside out.
 test "a surface that passes through itself and turns inside out is refused" with scenarios {
   with_tool(() => {
-    twisted = moved(cube(0, 100), p => if p.x == 0 { p } else { Point { ..p, z: -p.z / 2 } })
-    ran = run_job(twisted, [])
+    ran = run_job(sloping_box(), [])
     expect is_refused(ran) and ran.stderr.contains("wax.stl passes through itself")
   })
 }
@@ -492,10 +456,6 @@ test "a buried surface that mostly faces inward is a hollow, even if it's twiste
     ran = run_job(cube(0, 200) + twisted_bar(60, 80), [])
     expect not is_refused(ran) and ran.stdout.contains("24 triangles, 1 hollow  7916.000")
   })
-}
-
-fn far_scrap() -> List<Triangle> {
-  flat_scrap(point(2500, 2500, 2500), point(2501, 2500, 2500), point(2500, 2501, 2500))
 }
 
 test "a flat scrap far away doesn't get a twisted bar accepted" with scenarios {
@@ -536,23 +496,6 @@ test "a sound mesh's scrap is part of its size and its triangles, and gets no wa
   })
 }
 
-// A bar whose top is at each of these heights in turn. It's inside out where that's below its
-// floor.
-fn wavy_bar(heights: [Int]) -> List<Triangle> {
-  rims = List.filled_by(heights.size, x => {
-    [(0, 0), (1, 0), (1, heights[x]), (0, heights[x])].map(((y, z)) => point(x, y, z))
-  })
-
-  var triangles = tube(rims)
-  for rim in [rims[0].reversed(), rims[rims.size - 1]] {
-    for i in 1..3 {
-      triangles.push(Triangle { a: rim[0], b: rim[i], c: rim[i + 1], line: 0 })
-    }
-  }
-
-  triangles
-}
-
 test "a surface is refused just if part of it is inside out, even beside a sound piece" (
   tops: [(Extent, Bool); 4],
   seed: u64,
@@ -591,6 +534,13 @@ test "cores that use up the model are an error" with scenarios {
     expect run_command("model.stl {bronze} --core core.stl --core-volume 488000 --sprue 900x90")
       == refused(1, "the cores (1000.000 cm3) would use up the whole model (1000.000 cm3)")
   })
+}
+
+// Runs a tree of 24 small plates, in inches and pounds.
+fn run_inch_plates(extras: Str) -> CommandResult {
+  write_file("wax.stl", stl_text(box(point(0, 0, 0), Point { ..point(3, 2, 0), z: 250_000_000 })))
+  options = "--units in --density 0.318lb/in3 --shrinkage 4.5% --melt-loss 5% --weight-units lb"
+  run_command("wax.stl {options} --sprue 1x0.25to0.375 --copies 24 --runner 10x1 {extras}")
 }
 
 // Cores and sprues for `write_pillar`'s meshes, and a tree to pour them on.
@@ -662,7 +612,7 @@ test "each copy has the cores and sprues, and they all share the runners and the
 test "cores and misplaced volume are judged on one casting, whatever the tree" with scenarios {
   with_tool(() => {
     tree = "--copies 1000 --sprue 9@900x90 --runner 900x900 --cup 900x900to90"
-    core = each(cube(0, 100), box(point(10, 10, -1), point(90, 90, 90)))
+    core = each(cube(0, 100), sunken_core(1000))
     alone = run_job(cube(0, 100), [core])
     expect alone.exit_code == 1 and run_job(cube(0, 100), [core], tree) == alone
     expect not is_refused(run_job(cube(0, 100), [cube(10, 90), cube(5, 15)], tree))
@@ -685,9 +635,8 @@ test "a tree that doesn't fit is refused, with both weights and the room" with s
 // Before it's rounded up, this charge is 4204.003 g.
 test "it's the charge as printed that has to fit" with scenarios {
   with_tool(() => {
-    core = box(Point { ..point(10, 10, 0), z: -1_000_000 }, point(90, 90, 90))
     write_file("wax.stl", stl_text(cube(0, 100)))
-    write_file("core.stl", stl_text(core))
+    write_file("core.stl", stl_text(sunken_core(1)))
     job = "wax.stl {bronze} --core core.stl"
     expect run_command("{job} --sprue 1@120x10to10 --copies 1 --crucible 4205g") == CommandResult {
       stdout: """
@@ -716,10 +665,7 @@ test "it's the charge as printed that has to fit" with scenarios {
 
 test "the crucible keeps its own unit" with scenarios {
   with_tool(() => {
-    write_file("wax.stl", stl_text(box(point(0, 0, 0), Point { ..point(3, 2, 0), z: 250_000_000 })))
-    options = "--units in --density 0.318lb/in3 --shrinkage 4.5% --melt-loss 5% --weight-units lb"
-    tree = "--sprue 1x0.25to0.375 --copies 24 --runner 10x1 --crucible 10kg"
-    expect run_command("wax.stl {options} {tree}") == CommandResult {
+    expect run_inch_plates("--crucible 10kg") == CommandResult {
       stdout: """
         The model measures 3 x 2 x 0.25 in.
 
@@ -752,7 +698,7 @@ test "the room has no upper limit" with scenarios {
 
 test "every other error comes before the crucible's" with scenarios {
   with_tool(() => {
-    write_file("low.stl", stl_text(box(point(10, 10, -1), point(90, 90, 90))))
+    write_file("low.stl", stl_text(sunken_core(1000)))
     core = each("low.stl", "model.stl", "leaky.stl", "missing.stl")
     job = "model.stl {bronze} --core {core} --copies 1000 --cup 80x90to30"
     without = run_command(job)
@@ -817,10 +763,7 @@ test "a charge that's under a single step becomes one step" with scenarios {
 
 test "a step can be in pounds, and is taken once for all the copies" with scenarios {
   with_tool(() => {
-    write_file("wax.stl", stl_text(box(point(0, 0, 0), Point { ..point(3, 2, 0), z: 250_000_000 })))
-    options = "--units in --density 0.318lb/in3 --shrinkage 4.5% --melt-loss 5% --weight-units lb"
-    tree = "--sprue 1x0.25to0.375 --copies 24 --runner 10x1"
-    expect last_lines(run_command("wax.stl {options} {tree} --scale-step 0.2500"), 4) == [
+    expect last_lines(run_inch_plates("--scale-step 0.2500"), 4) == [
       "With melt loss / (100% - 5%) 16.026 lb",
       "For the scale in steps of 0.25 lb 16.250 lb",
       "",

@@ -1,4 +1,4 @@
-import ./shapes { box, cube, inside_out, moved, point, scrambled, scraps, twisted_bar }
+import ./shapes { box, cube, inside_out, moved, point, scrambled, scraps, sloping_box, twisted_bar }
 
 fn faults_of(wax: [Triangle], cores: [List<Triangle>]) -> List<Fault> {
   find_faults(([copy wax] + cores).map(surface => MeshFile {
@@ -74,9 +74,8 @@ test "where two pieces of wax overlap, there's wax for two cores, but not for th
   expect (units(total(faults_of(wax, [core, core, core]))) - 1.0).abs() < 0.02
 }
 
-// The top of this box slopes down through its floor, and the wedge that's below is inside out.
 test "a core's inside-out part isn't misplaced, and doesn't excuse a core that is" {
-  twisted = moved(cube(0, 100), p => if p.x == 0 { p } else { Point { ..p, z: -p.z / 2 } })
+  twisted = sloping_box()
   expect misplaced_units(twisted, cube(0, 100)) < 1e-6
 
   in_wedge = box(point(90, 10, -10), point(100, 20, 0))
