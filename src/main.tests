@@ -8,6 +8,7 @@ import ./shapes {
 
 const bronze = "--units mm --density 8.8g/cm3 --shrinkage 4.5% --melt-loss 5%"
 
+// Every test of the command starts here, on a machine that has these files.
 fn with_tool(scene: fn()) {
   scenarios.run(main, autostart: false, () => {
     write_file("model.stl", stl_text(cube(0, 100)))
@@ -134,7 +135,7 @@ test "whatever a hollow touches, in a model or a core, the advice is not to flip
     flat_scrap(point(5, 5, 5), point(5, 5, 15), point(5, 6, 15)),
   )
   mesh = scrambled(cube(0, 10) + inside_out(cube(2, 8)) + obstacle, seed)
-  scenarios.run(main, autostart: false, () => {
+  with_tool(() => {
     for ran in [run_job(mesh, []), run_job(cube(0, 20), [mesh])] {
       expect ran.exit_code == 1 and ran.stdout == "" and ran.stderr.ends_with("; {stray_advice}\n")
     }
@@ -143,7 +144,7 @@ test "whatever a hollow touches, in a model or a core, the advice is not to flip
 
 test "a slanted ring is charged for less its hollow, but not less a piece in its hole" (seed: u64)
     with scenarios {
-  scenarios.run(main, autostart: false, () => {
+  with_tool(() => {
     command = "ring.stl --units cm --density 9g/cm3 --shrinkage 0% --melt-loss 10%"
     write_file("ring.stl", stl_text(scrambled(ring() + inside_out(cube(1, 3)), seed)))
     expect run_command(command).stdout.ends_with("Charge: 5.040 kg\n")
@@ -196,7 +197,7 @@ fn run_job(wax: [Triangle], cores: [List<Triangle>], extras: Str = "") -> Comman
 }
 
 // Whether a job was refused for misplaced volume. If it wasn't, it has to have been given a charge.
-fn is_refused(ran: CommandResult) -> Bool {
+fn misplaces_too_much(ran: CommandResult) -> Bool {
   if ran.exit_code == 0 {
     expect ran.stdout.contains("\nCharge: ") and ran.stderr == ""
     return false
@@ -214,7 +215,7 @@ const core_advice =
 test "a core that fills a hollow which the wax already has is refused" with scenarios {
   with_tool(() => {
     ran = run_job(hollow_cube(), [cube(15, 85)])
-    expect is_refused(ran) and ran.stderr.contains(core_advice)
+    expect misplaces_too_much(ran) and ran.stderr.contains(core_advice)
     expect ran.stderr.contains("core0.stl is outside the wax, or in its hollow")
   })
 }
@@ -223,7 +224,7 @@ test "a core that sticks out of the model's base is refused" with scenarios {
   with_tool(() => {
     wax = box(point(0, 0, 0), point(100, 100, 200))
     ran = run_job(wax, [box(point(5, 5, -20), point(95, 95, 195))])
-    expect is_refused(ran) and ran.stderr.contains(core_advice)
+    expect misplaces_too_much(ran) and ran.stderr.contains(core_advice)
     expect ran.stderr.contains("core0.stl is outside the wax")
   })
 }
@@ -233,7 +234,7 @@ test "two cores that overlap are refused, and both are named" with scenarios {
     left = box(point(10, 10, 10), point(60, 90, 90))
     right = box(point(40, 10, 10), point(90, 90, 90))
     ran = run_job(cube(0, 100), [left, right])
-    expect is_refused(ran) and ran.stderr.contains(core_advice)
+    expect misplaces_too_much(ran) and ran.stderr.contains(core_advice)
     expect ran.stderr.contains("core0.stl overlaps core1.stl")
   })
 }
@@ -241,7 +242,7 @@ test "two cores that overlap are refused, and both are named" with scenarios {
 test "a model with a lobe that's inside out is refused" with scenarios {
   with_tool(() => {
     ran = run_job(crossed_box(), [])
-    expect is_refused(ran) and not ran.stderr.contains("core")
+    expect misplaces_too_much(ran) and not ran.stderr.contains("core")
     expect ran.stderr.contains("wax.stl passes through itself")
   })
 }
@@ -254,7 +255,7 @@ test "small faults are added up, and the largest is given first" with scenarios 
     })
 
     ran = run_job(hollow_cube(), pins)
-    expect is_refused(ran) and ran.stderr.lines()[1].contains("core2.stl")
+    expect misplaces_too_much(ran) and ran.stderr.lines()[1].contains("core2.stl")
   })
 }
 
@@ -267,7 +268,7 @@ test "a refusal gives each fault with its size, and doesn't name a core that's o
   with_tool(() => {
     cores = [cube(0, 10), cube(10, 40) + cube(20, 50), cube(80, 110)]
     ran = run_job(cube(0, 100), cores)
-    expect is_refused(ran)
+    expect misplaces_too_much(ran)
     expect ran.stderr.lines().map(line => with_figures_rounded(line)) == [
       "waxcharge: about 27 cm3 is subtracted where there's no wax to take, which is more than a "
         + "thousandth of the casting (918.000 cm3):",
@@ -306,7 +307,7 @@ test "cores that are flush with the wax and touch each other are accepted" with 
 test "a core that's out by a rounding is accepted, and is subtracted whole" with scenarios {
   with_tool(() => {
     ran = run_job(cube(0, 100), [sunken_core(1)])
-    expect not is_refused(ran) and ran.stdout.contains("576.006  cm3")
+    expect not misplaces_too_much(ran) and ran.stdout.contains("576.006  cm3")
     expect ran.stdout.ends_with(
       "Charge: 4.113 kg\nWarning: core0.stl reaches outside the model; if the core really sticks "
         + "out, the pour may be short.\n"
@@ -316,20 +317,20 @@ test "a core that's out by a rounding is accepted, and is subtracted whole" with
 
 test "an upright sliver that's over a thin casting's thousandth is refused" with scenarios {
   with_tool(() => {
-    expect is_refused(run_job(cube(0, 1000), [poking_core(500, 4)]))
+    expect misplaces_too_much(run_job(cube(0, 1000), [poking_core(500, 4)]))
   })
 }
 
 test "an upright sliver that's within a thin casting's thousandth is accepted" with scenarios {
   with_tool(() => {
-    expect not is_refused(run_job(cube(0, 1000), [poking_core(2000, 5)]))
+    expect not misplaces_too_much(run_job(cube(0, 1000), [poking_core(2000, 5)]))
   })
 }
 
 test "cores that overlap within the thousandth get no warning" with scenarios {
   with_tool(() => {
     ran = run_job(cube(0, 100), [cube(10, 90), cube(5, 15)])
-    expect not is_refused(ran) and ran.stdout.ends_with("Charge: 4.724 kg\n")
+    expect not misplaces_too_much(ran) and ran.stdout.ends_with("Charge: 4.724 kg\n")
   })
 }
 
@@ -340,14 +341,16 @@ test "a core that uses up the model is refused for that, though it sticks out to
   })
 }
 
-// Runs a job whose meshes are all posed in the same way.
-fn is_refused_in_pose(
+// The same for a job whose meshes are all posed in the same way.
+fn misplaces_too_much_in_pose(
   wax: [Triangle],
   cores: [List<Triangle>],
   seed: u64,
   extras: Str = "",
 ) -> Bool {
-  is_refused(run_job(scrambled(wax, seed), cores.map(core => scrambled(core, seed)), extras))
+  misplaces_too_much(
+    run_job(scrambled(wax, seed), cores.map(core => scrambled(core, seed)), extras)
+  )
 }
 
 type Start = Int where 0 <= it <= 9
@@ -384,9 +387,10 @@ test "a core is refused just if it takes away wax that isn't there, though it ma
 ) with scenarios {
   core = Block(spans)
   is_all_in_wax = core.cells.all(is_in_hollow_ring)
-  scenarios.run(main, autostart: false, () => {
-    expect is_refused_in_pose(hollow_ring(), [core.surface], seed) == not is_all_in_wax
-    expect is_refused_in_pose(hollow_ring(), [inside_out(core.surface)], seed) == not is_all_in_wax
+  with_tool(() => {
+    expect misplaces_too_much_in_pose(hollow_ring(), [core.surface], seed) == not is_all_in_wax
+    expect misplaces_too_much_in_pose(hollow_ring(), [inside_out(core.surface)], seed)
+      == not is_all_in_wax
   })
 }
 
@@ -403,30 +407,30 @@ test "a job is refused just if over a thousandth is misplaced, with each subtrac
   misplaced = subtracted.size - Set.of(subtracted.filter(is_in_hollow_ring)).size
   wax = hollow_ring() + cube(20, 70)
   cores = blocks.map(block => block.surface)
-  scenarios.run(main, autostart: false, () => {
+  with_tool(() => {
     for casting in [1 + 950 * misplaced, 1 + 1050 * misplaced] {
       given = "--core-volume {504 + 125_000 - subtracted.size - casting}"
-      expect is_refused_in_pose(wax, cores, seed, given) == (1000 * misplaced > casting)
+      expect misplaces_too_much_in_pose(wax, cores, seed, given) == (1000 * misplaced > casting)
     }
   })
 }
 
 test "a core that takes the same wax away twice is refused" (rise: Extent, seed: u64)
     with scenarios {
-  scenarios.run(main, autostart: false, () => {
-    expect is_refused_in_pose(cube(-9, 9), [coil(rise)], seed)
+  with_tool(() => {
+    expect misplaces_too_much_in_pose(cube(-9, 9), [coil(rise)], seed)
 
     // At a rise of 3, these share one cubic unit, which is within the larger casting's thousandth.
     pair = [cube(0, 4), cube(rise, 5)]
-    expect is_refused_in_pose(cube(-9, 9), pair, seed) == (rise < 3)
-    expect is_refused_in_pose(cube(0, 9), pair, seed)
+    expect misplaces_too_much_in_pose(cube(-9, 9), pair, seed) == (rise < 3)
+    expect misplaces_too_much_in_pose(cube(0, 9), pair, seed)
   })
 }
 
 test "a surface that passes through itself and turns inside out is refused" with scenarios {
   with_tool(() => {
     ran = run_job(sloping_box(), [])
-    expect is_refused(ran) and ran.stderr.contains("wax.stl passes through itself")
+    expect misplaces_too_much(ran) and ran.stderr.contains("wax.stl passes through itself")
   })
 }
 
@@ -434,7 +438,7 @@ test "a surface that passes through itself and turns inside out is refused" with
 test "a twisted bar is refused, though a cube covers the half that's inside out" with scenarios {
   with_tool(() => {
     ran = run_job(cube(0, 100) + twisted_bar(each(80, 60), 60), [])
-    expect is_refused(ran)
+    expect misplaces_too_much(ran)
       and with_figures_rounded(ran.stderr.lines()[1])
         == "  108 cm3 where wax.stl passes through itself and is inside out; mend its mesh"
   })
@@ -446,7 +450,7 @@ test "a covered part that's inside out counts once toward the thousandth, even i
   with_tool(() => {
     (below, core) = (each(5, 6), box(point(40, 10, 90), point(60, 90, 100)))
     cores: List<List<Triangle>> = if each(false, true) { [core] } else { [] }
-    expect is_refused(run_job(cube(0, 100) + twisted_bar(10, below), cores)) == (below == 6)
+    expect misplaces_too_much(run_job(cube(0, 100) + twisted_bar(10, below), cores)) == (below == 6)
   })
 }
 
@@ -454,7 +458,7 @@ test "a covered part that's inside out counts once toward the thousandth, even i
 test "a buried surface that mostly faces inward is a hollow, even if it's twisted" with scenarios {
   with_tool(() => {
     ran = run_job(cube(0, 200) + twisted_bar(60, 80), [])
-    expect not is_refused(ran) and ran.stdout.contains("24 triangles, 1 hollow  7916.000")
+    expect not misplaces_too_much(ran) and ran.stdout.contains("24 triangles, 1 hollow  7916.000")
   })
 }
 
@@ -462,14 +466,14 @@ test "a flat scrap far away doesn't get a twisted bar accepted" with scenarios {
   with_tool(() => {
     bar = moved(twisted_bar(80, 60), p => Point { x: p.x / 10, y: p.y / 10, z: p.z / 10 })
     ran = run_job(bar + far_scrap(), [])
-    expect is_refused(ran) and ran == run_job(bar, [])
+    expect misplaces_too_much(ran) and ran == run_job(bar, [])
   })
 }
 
-test "nor a core that sticks out" with scenarios {
+test "a flat scrap far away doesn't get a core that sticks out accepted" with scenarios {
   with_tool(() => {
     ran = run_job(cube(0, 10), [cube(8, 11) + far_scrap()])
-    expect is_refused(ran) and ran == run_job(cube(0, 10), [cube(8, 11)])
+    expect misplaces_too_much(ran) and ran == run_job(cube(0, 10), [cube(8, 11)])
   })
 }
 
@@ -504,9 +508,11 @@ test "a surface is refused just if part of it is inside out, even beside a sound
   is_twisted = heights.any(height => height < 0) and heights.any(height => height > 0)
   twice_volume = heights.sum() + heights[1] + heights[2]
   bar = if twice_volume < 0 { inside_out(wavy_bar(heights)) } else { wavy_bar(heights) }
-  scenarios.run(main, autostart: false, () => {
-    expect is_refused_in_pose(bar + cube(4, 6), [], seed) == is_twisted
-    if twice_volume != 0 { expect is_refused_in_pose(bar, [], seed) == is_twisted }
+  with_tool(() => {
+    expect misplaces_too_much_in_pose(bar + cube(4, 6), [], seed) == is_twisted
+    if twice_volume != 0 {
+      expect misplaces_too_much_in_pose(bar, [], seed) == is_twisted
+    }
   })
 }
 
@@ -514,9 +520,9 @@ test "a surface is refused just if part of it is inside out, even beside a sound
 test "a fold in the model and a core's fault are added up" (seed: u64) with scenarios {
   wax = wavy_bar([1, 1, -1]) + cube(3, 13)
   core = moved(box(point(5, 5, 3), point(6, 6, 4)), p => Point { ..p, z: p.z - 250_000_000 })
-  scenarios.run(main, autostart: false, () => {
-    expect is_refused_in_pose(wax, [core], seed, "--core-volume 600")
-    expect not is_refused_in_pose(wax, [core], seed, "--core-volume 400")
+  with_tool(() => {
+    expect misplaces_too_much_in_pose(wax, [core], seed, "--core-volume 600")
+    expect not misplaces_too_much_in_pose(wax, [core], seed, "--core-volume 400")
   })
 }
 
@@ -524,8 +530,8 @@ test "a hollow that passes through itself, and so is subtracted twice, is refuse
   rise: Extent,
   seed: u64,
 ) with scenarios {
-  scenarios.run(main, autostart: false, () => {
-    expect is_refused_in_pose(cube(-9, 9) + inside_out(coil(rise)), [], seed)
+  with_tool(() => {
+    expect misplaces_too_much_in_pose(cube(-9, 9) + inside_out(coil(rise)), [], seed)
   })
 }
 
@@ -615,7 +621,7 @@ test "cores and misplaced volume are judged on one casting, whatever the tree" w
     core = each(cube(0, 100), sunken_core(1000))
     alone = run_job(cube(0, 100), [core])
     expect alone.exit_code == 1 and run_job(cube(0, 100), [core], tree) == alone
-    expect not is_refused(run_job(cube(0, 100), [cube(10, 90), cube(5, 15)], tree))
+    expect not misplaces_too_much(run_job(cube(0, 100), [cube(10, 90), cube(5, 15)], tree))
   })
 }
 
@@ -1077,7 +1083,7 @@ test "a density is good from 1 to 25 g/cm3, and not a billionth beyond, in any u
 
 test "every figure of the report is the one worked by hand, in any units" (order: Order)
     with scenarios {
-  scenarios.run(main, autostart: false, () => {
+  with_tool(() => {
     ran = run_order(order)
     expect ran.exit_code == 0 and ran.stderr == ""
     rows = ran.stdout.lines()[1..].filter(line => not line.is_empty())
@@ -1105,7 +1111,7 @@ test "the room is exact, and a tree is refused just if it's over that, in any un
   is_short: Bool,
 ) with scenarios {
   capacity = tightest_crucible(order, aim, unit).sub_int(if is_short { 1 } else { 0 })
-  scenarios.run(main, autostart: false, () => {
+  with_tool(() => {
     ran = run_order(order, "--crucible {capacity}e-9{unit.name}")
     fits = tightest_crucible(order, order.copies, unit).compare(capacity) <= 0
     expect ran.exit_code == (if fits { 0 } else { 1 }) and (ran.stdout == "") == not fits
