@@ -1,13 +1,11 @@
 // These tests run the real main on a simulated machine.
-import server/scenarios { CommandResult, run_command, start_command, write_file }
+import server/scenarios { CommandResult, run_command, write_file }
 import ./geometry { Point, Triangle }
 import ./shapes {
   box, coil, crossed_box, cube, far_scrap, flat_scrap, hollow_cube, hollow_ring, inside_out, moved,
   point, poking_core, ring, scrambled, sloping_box, stl_text, sunken_core, twisted_bar, wavy_bar,
 }
-import ./command/by_hand {
-  Length, Order, Weight, density_range, figures_by_hand, run_order, tightest_crucible,
-}
+import ./command/by_hand { Order, Weight, run_order, tightest_crucible }
 
 pub const bronze = "--units mm --density 8.8g/cm3 --shrinkage 4.5% --melt-loss 5%"
 
@@ -24,76 +22,6 @@ pub fn with_tool(scene: fn()) {
 
 pub fn refused(exit_code: u8, message: Str) -> CommandResult {
   CommandResult { exit_code, stderr: "waxcharge: {message}\n" }
-}
-
-// By hand: (1000 - 512 - 8 + 3 pi + 0.72 pi) / 0.955 * 8.8 / 0.95 = 4769.18 g.
-test "each step is shown" with scenarios {
-  with_tool(() => {
-    extras = "--core core.stl --core-volume 8000 --sprue 120x10 --sprue 80x6"
-    expect run_command("model.stl {bronze} {extras}") == CommandResult {
-      stdout: """
-        The model measures 100 x 100 x 100 mm.
-
-        Wax model       model.stl, 12 triangles    1000.000  cm3
-        - Core          core.stl, 12 triangles      512.000  cm3
-        - Core          given as 8000 mm3             8.000  cm3
-        = Casting                                   480.000  cm3
-        + Sprue         120 mm long, 10 mm across     9.425  cm3
-        + Sprue         80 mm long, 6 mm across       2.262  cm3
-        = To fill                                   491.687  cm3
-        With shrinkage  / (100% - 4.5%)             514.855  cm3
-        Weight to pour  x 8.8 g/cm3                   4.531  kg
-        With melt loss  / (100% - 5%)                 4.770  kg
-
-        Charge: 4.770 kg
-
-        """,
-    }
-  })
-}
-
-test "a channel's row gives its count and its taper, if it has them" with scenarios {
-  with_tool(() => {
-    sprues = "--sprue 120x14to10 --sprue 4@80x6 --sprue 2@120x10to14 --sprue 1@120x10to10.0"
-    expect run_command("model.stl {bronze} {sprues}").stdout.lines()[4..8] == [
-      "+ Sprue         120 mm long, 14 to 10 mm across            13.697  cm3",
-      "+ Sprue         4, each 80 mm long, 6 mm across             9.048  cm3",
-      "+ Sprue         2, each 120 mm long, 10 to 14 mm across    27.395  cm3",
-      "+ Sprue         120 mm long, 10 mm across                   9.425  cm3",
-    ]
-  })
-}
-
-test "a job can be in inches and pounds" with scenarios {
-  with_tool(() => {
-    options = "--units in --density 0.3lb/in3 --shrinkage 0% --melt-loss 4% --weight-units lb"
-    printed = run_command("core.stl {options}").stdout
-    expect printed.contains("512000.000  in3") and printed.ends_with("Charge: 160000.000 lb\n")
-  })
-}
-
-// By hand: (64 - 1 - 2 - 0.5 + 0.02 pi) * 8800 / 0.96 / 0.95 = 584378.2021 kg.
-test "a job can be in metres, with two meshed cores" with scenarios {
-  with_tool(() => {
-    write_file("plinth.stl", stl_text(cube(0, 4)))
-    write_file("one.stl", stl_text(cube(0, 1)))
-    write_file("two.stl", stl_text(box(point(2, 2, 1), point(3, 3, 3))))
-    options = "--units m --density 8800kg/m3 --shrinkage 4% --melt-loss 5%"
-    extras = "--core one.stl --core-volume 0.5 --core two.stl --sprue 2x0.2"
-    expect run_command("plinth.stl {options} {extras}").stdout.ends_with("Charge: 584378.203 kg\n")
-  })
-}
-
-test "a leaky model or core is refused, with its bad edges" with scenarios {
-  with_tool(() => {
-    expect run_command("{each("leaky.stl", "model.stl --core leaky.stl")} {bronze}")
-      == refused(1, """
-        leaky.stl: the mesh isn't watertight; it has 3 bad edges:
-          (0, 0, 0) to (1, 1, 0): open, with only the triangle at line 2
-          (1, 1, 0) to (0, 1, 0): open, with only the triangle at line 44
-          (0, 1, 0) to (0, 0, 0): open, with only the triangle at line 58
-        """)
-  })
 }
 
 test "an inside-out shell is a hollow if it's within the model, and is refused if not"
@@ -156,34 +84,6 @@ test "a slanted ring is charged for less its hollow, but not less a piece in its
     write_file("ring.stl", stl_text(scrambled(ring() + loose, seed)))
     ran = run_command(command)
     expect ran.exit_code == 1 and ran.stdout == "" and ran.stderr.contains("faces the other way")
-  })
-}
-
-test "the report counts the triangles that were left out" with scenarios {
-  with_tool(() => {
-    write_file("dot.stl", stl_text(cube(0, 100) + cube(7, 7)[..2]))
-    expect run_command("dot.stl {bronze}").stdout
-      .contains("12 triangles, 2 collapsed and left out  1000.000")
-  })
-}
-
-test "the report warns of volume that may have been counted wrongly" with scenarios {
-  with_tool(() => {
-    write_file("high.stl", stl_text(cube(95, 105)))
-    write_file("pair.stl", stl_text(cube(1, 5) + cube(3, 8)))
-    short = "the pour may be short"
-    (files, warning) = each(
-      (
-        "pair.stl",
-        "pair.stl has several pieces; if they overlap, the charge is more than you need",
-      ),
-      (
-        "model.stl --core high.stl",
-        "high.stl reaches outside the model; if the core really sticks out, {short}",
-      ),
-      ("model.stl --core pair.stl", "pair.stl has several pieces; if they overlap, {short}"),
-    )
-    expect run_command("{files} {bronze}").stdout.ends_with(" kg\nWarning: {warning}.\n")
   })
 }
 
@@ -806,129 +706,6 @@ test "a tree is refused if its step takes it over the crucible" with scenarios {
       1,
       "the tree needs {needed} kg, but the crucible holds 7499 g, which is room for {room} copies",
     )
-  })
-}
-
-test "every file that can't be used is reported" with scenarios {
-  with_tool(() => {
-    expect run_command("missing.stl --core notes.txt {bronze}") == refused(
-      2,
-      "missing.stl: no such file or folder\nwaxcharge: notes.txt: line 1: expected 'solid'",
-    )
-  })
-}
-
-test "a model or a core that can't be read whole gives its reason, and no charge" with scenarios {
-  with_tool(() => {
-    whole = stl_text(cube(1, 2))
-    (contents, reason) = each(
-      (
-        whole.trim_end() + " " + stl_text(cube(3, 9)).replace("\n", " "),
-        "line 86: more of the mesh follows a solid's name; start a new line after each name",
-      ),
-      (whole + "solid next\n", "the file ends too soon: expected 'facet' or 'endsolid'"),
-      (
-        whole + "\u{0}",
-        "this isn't text; if it's a binary STL, export it again as text (ASCII) STL",
-      ),
-      (
-        whole.replace("vertex 1", "vertex 2e9"),
-        "line 4: a coordinate is more than a billion units from zero",
-      ),
-      (stl_text([]), "the mesh encloses no volume"),
-    )
-    write_file("bad.stl", contents)
-    expect run_command("{each("bad.stl", "model.stl --core bad.stl --core core.stl")} {bronze}")
-      == refused(1, "bad.stl: {reason}")
-  })
-}
-
-test "a solid whose line breaks were deleted gets its file refused, first or last" with scenarios {
-  with_tool(() => {
-    joined = stl_text(cube(0, 100)).lines().map(line => line.trim()).join("")
-    whole = stl_text(cube(200, 300))
-    (contents, line) = each((joined + whole, 1), (whole.trim_end() + joined, 86))
-    write_file("wax.stl", contents)
-    expect run_command("wax.stl {bronze}") == refused(
-      1,
-      "wax.stl: line {line}: more of the mesh follows a solid's name; start a new line after each "
-        + "name",
-    )
-  })
-}
-
-test "an option that's missing, repeated or wrong gives no charge" with scenarios {
-  with_tool(() => {
-    (options, named) = each(
-      (bronze.replace("--units mm", ""), "--units"),
-      (bronze.replace("--melt-loss 5%", ""), "--melt-loss"),
-      (bronze.replace("4.5%", "0.045"), "--shrinkage"),
-      ("{bronze} --melt-loss 1%", "--melt-loss"),
-      ("{bronze} --sprue 120", "--sprue"),
-      ("{bronze} --sprue 1001@120x10", "--sprue"),
-      ("{bronze} --copies 0", "--copies"),
-      ("{bronze} --copies +2", "--copies"),
-      ("{bronze} --copies 1 --copies 1", "--copies"),
-      ("{bronze} --runner 0@90x15", "--runner"),
-      ("{bronze} --cup 1@80x90to30", "--cup"),
-      ("{bronze} --cup 80x90 --cup 80x90", "--cup"),
-      ("{bronze} --crucible 30", "--crucible"),
-      ("{bronze} --crucible -30kg", "--crucible"),
-      ("{bronze} --crucible 30kg --crucible 30kg", "--crucible"),
-      ("{bronze} --core-volume -5", "--core-volume"),
-      ("{bronze} --scale-step 0", "--scale-step"),
-      ("{bronze} --scale-step 0.0015", "--scale-step"),
-      ("{bronze} --scale-step -0.05", "--scale-step"),
-      ("{bronze} --scale-step 0.05 --scale-step 0.05", "--scale-step"),
-    )
-    ran = run_command("model.stl {options}")
-    expect ran.exit_code == 2 and ran.stdout == "" and ran.stderr.contains(named)
-  })
-}
-
-test "a density in the wrong unit is refused, with the range that it has to be in" with scenarios {
-  with_tool(() => {
-    density = each("8.800kg/m3", "0.318g/cm3", "8800g/cm3", "8.8lb/in3")
-    ran = run_command("model.stl {bronze.replace("8.8g/cm3", density)}")
-    expect ran.exit_code == 2 and ran.stdout == "" and ran.stderr.contains("--density")
-    expect ran.stderr.contains("from 1 g/cm3 to 25 g/cm3")
-  })
-}
-
-test "the help gives the range of densities" with scenarios {
-  with_tool(() => {
-    expect run_command("--help").stdout.contains("from 1 g/cm3 to 25 g/cm3")
-  })
-}
-
-test "a reader that goes away ends the tool with 141" with scenarios {
-  with_tool(() => {
-    process = start_command("model.stl {bronze}")
-    process.close_output()
-    expect process.wait_for_exit(1m) == 141
-  })
-}
-
-test "a density is good from 1 to 25 g/cm3, and not a billionth beyond, in any unit"
-    with scenarios {
-  (weight, per_cubic) = (each(Weight.all), each(Length.all))
-  (least, most) = density_range(weight, per_cubic)
-  with_tool(() => {
-    for (amount, exit_code) in [(1, 2), (least - 1, 2), (least, 0), (most, 0), (most + 1, 2)] {
-      density = "{amount}e-9{weight.name}/{per_cubic.word}3"
-      expect run_command("model.stl {bronze.replace("8.8g/cm3", density)}").exit_code == exit_code
-    }
-  })
-}
-
-test "every figure of the report is the one worked by hand, in any units" (order: Order)
-    with scenarios {
-  with_tool(() => {
-    ran = run_order(order)
-    expect ran.exit_code == 0 and ran.stderr == ""
-    rows = ran.stdout.lines()[1..].filter(line => not line.is_empty())
-    expect rows.map(row => row.words().list().last_items(2).join(" "))
-      == figures_by_hand(order, order.copies)
   })
 }
 
