@@ -5,7 +5,6 @@ import ./shapes {
   box, coil, crossed_box, cube, far_scrap, flat_scrap, hollow_cube, hollow_ring, inside_out, moved,
   point, poking_core, ring, scrambled, sloping_box, stl_text, sunken_core, twisted_bar, wavy_bar,
 }
-import ./command/by_hand { Order, Weight, run_order, tightest_crucible }
 
 pub const bronze = "--units mm --density 8.8g/cm3 --shrinkage 4.5% --melt-loss 5%"
 
@@ -100,7 +99,7 @@ pub fn run_job(wax: [Triangle], cores: [List<Triangle>], extras: Str = "") -> Co
 }
 
 // Whether a job was refused for misplaced volume. If it wasn't, it has to have been given a charge.
-fn misplaces_too_much(ran: CommandResult) -> Bool {
+pub fn misplaces_too_much(ran: CommandResult) -> Bool {
   if ran.exit_code == 0 {
     expect ran.stdout.contains("\nCharge: ") and ran.stderr == ""
     return false
@@ -446,287 +445,18 @@ test "cores that use up the model are an error" with scenarios {
 }
 
 // Runs a tree of 24 small plates, in inches and pounds.
-fn run_inch_plates(extras: Str) -> CommandResult {
+pub fn run_inch_plates(extras: Str) -> CommandResult {
   write_file("wax.stl", stl_text(box(point(0, 0, 0), Point { ..point(3, 2, 0), z: 250_000_000 })))
   options = "--units in --density 0.318lb/in3 --shrinkage 4.5% --melt-loss 5% --weight-units lb"
   run_command("wax.stl {options} --sprue 1x0.25to0.375 --copies 24 --runner 10x1 {extras}")
 }
 
 // Cores and sprues for `write_pillar`'s meshes, and a tree to pour them on.
-const six_pillars =
+pub const six_pillars =
   "wax.stl --core core.stl --core-volume 500 --sprue 2@30x8 --sprue 40x10to6 --copies 6 "
     + "--cup 80x90to30 --runner 200x25to18 --runner 3@90x15"
 
-fn write_pillar() {
+pub fn write_pillar() {
   write_file("wax.stl", stl_text(box(point(0, 0, 0), point(40, 40, 100))))
   write_file("core.stl", stl_text(box(point(4, 4, 0), point(36, 36, 96))))
-}
-
-test "one copy with a cup has no rows for copies" with scenarios {
-  with_tool(() => {
-    channels = "--sprue 120x14to10 --sprue 4@80x6 --cup 80x90to30"
-    expect run_job(cube(0, 100), [], channels) == CommandResult {
-      stdout: """
-        The model measures 100 x 100 x 100 mm.
-
-        Wax model       wax.stl, 12 triangles            1000.000  cm3
-        = Casting                                        1000.000  cm3
-        + Sprue         120 mm long, 14 to 10 mm across    13.697  cm3
-        + Sprue         4, each 80 mm long, 6 mm across     9.048  cm3
-        + Cup           80 mm long, 90 to 30 mm across    245.044  cm3
-        = To fill                                        1267.789  cm3
-        With shrinkage  / (100% - 4.5%)                  1327.528  cm3
-        Weight to pour  x 8.8 g/cm3                        11.683  kg
-        With melt loss  / (100% - 5%)                      12.298  kg
-
-        Charge: 12.298 kg
-
-        """,
-    }
-  })
-}
-
-test "each copy has the cores and sprues, and they all share the runners and the cup"
-    with scenarios {
-  with_tool(() => {
-    write_pillar()
-    expect run_command("{six_pillars} {bronze} --crucible 12kg") == CommandResult {
-      stdout: """
-        The model measures 40 x 40 x 100 mm.
-
-        Wax model       wax.stl, 12 triangles             160.000  cm3
-        - Core          core.stl, 12 triangles             98.304  cm3
-        - Core          given as 500 mm3                    0.500  cm3
-        = Casting                                          61.196  cm3
-        + Sprue         2, each 30 mm long, 8 mm across     3.016  cm3
-        + Sprue         40 mm long, 10 to 6 mm across       2.053  cm3
-        = Each copy                                        66.264  cm3
-        All copies      x 6                               397.587  cm3
-        + Runner        200 mm long, 25 to 18 mm across    73.251  cm3
-        + Runner        3, each 90 mm long, 15 mm across   47.713  cm3
-        + Cup           80 mm long, 90 to 30 mm across    245.044  cm3
-        = To fill                                         763.595  cm3
-        With shrinkage  / (100% - 4.5%)                   799.576  cm3
-        Weight to pour  x 8.8 g/cm3                         7.037  kg
-        With melt loss  / (100% - 5%)                       7.407  kg
-
-        Charge: 7.407 kg
-        Crucible: 12 kg, room for 13 copies
-
-        """,
-    }
-  })
-}
-
-test "cores and misplaced volume are judged on one casting, whatever the tree" with scenarios {
-  with_tool(() => {
-    tree = "--copies 1000 --sprue 9@900x90 --runner 900x900 --cup 900x900to90"
-    core = each(cube(0, 100), sunken_core(1000))
-    alone = run_job(cube(0, 100), [core])
-    expect alone.exit_code == 1 and run_job(cube(0, 100), [core], tree) == alone
-    expect not misplaces_too_much(run_job(cube(0, 100), [cube(10, 90), cube(5, 15)], tree))
-  })
-}
-
-test "a tree that doesn't fit is refused, with both weights and the room" with scenarios {
-  with_tool(() => {
-    write_pillar()
-
-    // The runners and the cup alone are too much for the last.
-    (kg, room) = each(("6.5", "4 copies"), ("4.5", "1 copy"), ("4", "0 copies"), ("1", "0 copies"))
-    expect run_command("{six_pillars} {bronze} --crucible {kg}kg") == refused(
-      1,
-      "the tree needs 7.407 kg, but the crucible holds {kg} kg, which is room for {room}",
-    )
-  })
-}
-
-// Before it's rounded up, this charge is 4204.003 g.
-test "it's the charge as printed that has to fit" with scenarios {
-  with_tool(() => {
-    write_file("wax.stl", stl_text(cube(0, 100)))
-    write_file("core.stl", stl_text(sunken_core(1)))
-    job = "wax.stl {bronze} --core core.stl"
-    expect run_command("{job} --sprue 1@120x10to10 --copies 1 --crucible 4205g") == CommandResult {
-      stdout: """
-        The model measures 100 x 100 x 100 mm.
-
-        Wax model       wax.stl, 12 triangles      1000.000  cm3
-        - Core          core.stl, 12 triangles      576.006  cm3
-        = Casting                                   423.994  cm3
-        + Sprue         120 mm long, 10 mm across     9.425  cm3
-        = To fill                                   433.418  cm3
-        With shrinkage  / (100% - 4.5%)             453.841  cm3
-        Weight to pour  x 8.8 g/cm3                   3.994  kg
-        With melt loss  / (100% - 5%)                 4.205  kg
-
-        Charge: 4.205 kg
-        Crucible: 4205 g, room for 1 copy
-        Warning: core.stl reaches outside the model; if the core really sticks out, the pour may be short.
-
-        """,
-    }
-
-    ran = run_command("{job} --sprue 120x10 --crucible {each("4204.9g", "4.2049999999kg")}")
-    expect ran.exit_code == 1 and ran.stdout == "" and ran.stderr.contains("room for 0 copies")
-  })
-}
-
-test "the crucible keeps its own unit" with scenarios {
-  with_tool(() => {
-    expect run_inch_plates("--crucible 10kg") == CommandResult {
-      stdout: """
-        The model measures 3 x 2 x 0.25 in.
-
-        Wax model       wax.stl, 12 triangles                1.500  in3
-        = Casting                                            1.500  in3
-        + Sprue         1 in long, 0.25 to 0.375 in across   0.078  in3
-        = Each copy                                          1.578  in3
-        All copies      x 24                                37.865  in3
-        + Runner        10 in long, 1 in across              7.854  in3
-        = To fill                                           45.719  in3
-        With shrinkage  / (100% - 4.5%)                     47.874  in3
-        Weight to pour  x 0.318 lb/in3                      15.224  lb
-        With melt loss  / (100% - 5%)                       16.026  lb
-
-        Charge: 16.026 lb
-        Crucible: 10 kg, room for 34 copies
-
-        """,
-    }
-  })
-}
-
-test "the room has no upper limit" with scenarios {
-  with_tool(() => {
-    options = "--units mm --density 8g/cm3 --shrinkage 0% --melt-loss 0% --crucible 1e27kg"
-    expect run_command("model.stl {options}").stdout
-      .ends_with("room for 125{"0".repeat(24)} copies\n")
-  })
-}
-
-test "every other error comes before the crucible's" with scenarios {
-  with_tool(() => {
-    write_file("low.stl", stl_text(sunken_core(1000)))
-    core = each("low.stl", "model.stl", "leaky.stl", "missing.stl")
-    job = "model.stl {bronze} --core {core} --copies 1000 --cup 80x90to30"
-    without = run_command(job)
-    expect without.exit_code != 0 and run_command("{job} --crucible 1kg") == without
-  })
-}
-
-// The end of a report, without the spaces that line up its columns.
-fn last_lines(ran: CommandResult, count: Size) -> List<Text> {
-  expect ran.exit_code == 0 and ran.stderr == ""
-  ran.stdout.lines().last_items(count).map(line => line.words().list().join(" "))
-}
-
-test "a scale's step adds a last row, and gives the charge" with scenarios {
-  with_tool(() => {
-    channels = "--sprue 120x14to10 --sprue 4@80x6 --cup 80x90to30"
-    expect run_job(cube(0, 100), [], "{channels} --scale-step 0.05") == CommandResult {
-      stdout: """
-        The model measures 100 x 100 x 100 mm.
-
-        Wax model       wax.stl, 12 triangles            1000.000  cm3
-        = Casting                                        1000.000  cm3
-        + Sprue         120 mm long, 14 to 10 mm across    13.697  cm3
-        + Sprue         4, each 80 mm long, 6 mm across     9.048  cm3
-        + Cup           80 mm long, 90 to 30 mm across    245.044  cm3
-        = To fill                                        1267.789  cm3
-        With shrinkage  / (100% - 4.5%)                  1327.528  cm3
-        Weight to pour  x 8.8 g/cm3                        11.683  kg
-        With melt loss  / (100% - 5%)                      12.298  kg
-        For the scale   in steps of 0.05 kg                12.300  kg
-
-        Charge: 12.300 kg
-
-        """,
-    }
-  })
-}
-
-test "a charge that's on a step stays there, and the least bit more takes another" with scenarios {
-  with_tool(() => {
-    (density, to_melt, charge) = each(("8.8", "8.800", "8.800"), ("8.800001", "8.801", "8.900"))
-    options = "--units mm --density {density}g/cm3 --shrinkage 0% --melt-loss 0% --scale-step 0.1"
-    expect last_lines(run_command("model.stl {options}"), 4) == [
-      "With melt loss / (100% - 0%) {to_melt} kg",
-      "For the scale in steps of 0.1 kg {charge} kg",
-      "",
-      "Charge: {charge} kg",
-    ]
-  })
-}
-
-test "a charge that's under a single step becomes one step" with scenarios {
-  with_tool(() => {
-    expect last_lines(run_job(cube(0, 5), [], "--weight-units g --scale-step 20"), 4) == [
-      "With melt loss / (100% - 5%) 1.213 g",
-      "For the scale in steps of 20 g 20.000 g",
-      "",
-      "Charge: 20.000 g",
-    ]
-  })
-}
-
-test "a step can be in pounds, and is taken once for all the copies" with scenarios {
-  with_tool(() => {
-    expect last_lines(run_inch_plates("--scale-step 0.2500"), 4) == [
-      "With melt loss / (100% - 5%) 16.026 lb",
-      "For the scale in steps of 0.25 lb 16.250 lb",
-      "",
-      "Charge: 16.250 lb",
-    ]
-  })
-}
-
-// Without a step, 13 copies take 11.906 kg.
-test "the room is for copies whose charge still fits once it's rounded to a step" with scenarios {
-  with_tool(() => {
-    write_pillar()
-    (kg, room) = each(("12", 13), ("11.95", 12), ("7.5", 6))
-    ran = run_command("{six_pillars} {bronze} --crucible {kg}kg --scale-step 0.5")
-    expect last_lines(ran, 5) == [
-      "With melt loss / (100% - 5%) 7.407 kg",
-      "For the scale in steps of 0.5 kg 7.500 kg",
-      "",
-      "Charge: 7.500 kg",
-      "Crucible: {kg} kg, room for {room} copies",
-    ]
-  })
-}
-
-// Without a step, this tree takes 7.407 kg.
-test "a tree is refused if its step takes it over the crucible" with scenarios {
-  with_tool(() => {
-    write_pillar()
-    (step, needed, room) = each(("0.5", "7.500", 5), ("8", "8.000", 0))
-    expect run_command("{six_pillars} {bronze} --crucible 7499g --scale-step {step}") == refused(
-      1,
-      "the tree needs {needed} kg, but the crucible holds 7499 g, which is room for {room} copies",
-    )
-  })
-}
-
-type Room = Int where 1 <= it <= 200
-
-// The crucible just takes some number of copies, or is a billionth of its unit too small for them.
-test "the room is exact, and a tree is refused just if it's over that, in any units" (
-  order: Order,
-  aim: Room,
-  unit: Weight,
-  is_short: Bool,
-) with scenarios {
-  capacity = tightest_crucible(order, aim, unit).sub_int(if is_short { 1 } else { 0 })
-  with_tool(() => {
-    ran = run_order(order, "--crucible {capacity}e-9{unit.name}")
-    fits = tightest_crucible(order, order.copies, unit).compare(capacity) <= 0
-    expect ran.exit_code == (if fits { 0 } else { 1 }) and (ran.stdout == "") == not fits
-
-    said = ran.stdout + ran.stderr
-    room = said.cut_text("room for ").1?.cut(' ').0.to_int() else panic("no room is given")
-    expect room == 0 or tightest_crucible(order, room, unit).compare(capacity) <= 0
-    expect tightest_crucible(order, room + 1, unit).compare(capacity) > 0
-  })
 }
