@@ -2,8 +2,8 @@
 import server/scenarios { CommandResult, run_command, write_file }
 import ./geometry { Point, Triangle }
 import ./shapes {
-  box, coil, crossed_box, cube, far_scrap, flat_scrap, hollow_cube, hollow_ring, inside_out, moved,
-  point, poking_core, ring, scrambled, sloping_box, stl_text, sunken_core, twisted_bar, wavy_bar,
+  box, coil, cube, hollow_cube, hollow_ring, inside_out, point, poking_core, scrambled, stl_text,
+  sunken_core,
 }
 
 pub const bronze = "--units mm --density 8.8g/cm3 --shrinkage 4.5% --melt-loss 5%"
@@ -21,69 +21,6 @@ pub fn with_tool(scene: fn()) {
 
 pub fn refused(exit_code: u8, message: Str) -> CommandResult {
   CommandResult { exit_code, stderr: "waxcharge: {message}\n" }
-}
-
-test "an inside-out shell is a hollow if it's within the model, and is refused if not"
-    with scenarios {
-  with_tool(() => {
-    write_file("hollow.stl", stl_text(cube(0, 100) + inside_out(cube(10, 90))))
-    expect run_command("hollow.stl {bronze}").stdout.contains("24 triangles, 1 hollow  488.000")
-
-    write_file("stray.stl", stl_text(cube(0, 100) + inside_out(cube(110, 190))))
-    expect run_command("stray.stl {bronze}") == refused(
-      1,
-      "stray.stl: the surface that begins at line 86 faces the other way from the main one, but "
-        + "isn't a hollow that lies clear inside it; {stray_advice}",
-    )
-  })
-}
-
-const stray_advice =
-  "if it's a hollow, move it clear or merge it with what it touches, but don't flip it; if it's "
-    + "solid, flip its triangles"
-
-test "a hollow with a peg through its wall is refused, with a warning not to flip it"
-    with scenarios {
-  with_tool(() => {
-    peg = box(point(40, 40, 90), point(60, 60, 150))
-    expect run_job(cube(0, 100) + inside_out(cube(4, 96)) + peg, []) == refused(
-      1,
-      "wax.stl: the surface that begins at line 86 faces the other way from the main one, but "
-        + "isn't a hollow that lies clear inside it; {stray_advice}",
-    )
-  })
-}
-
-// The file can't say which of the two the surface is, so the advice has to be safe for both.
-test "whatever a hollow touches, in a model or a core, the advice is not to flip it" (seed: u64)
-    with scenarios {
-  // A peg through its wall, a post on its floor, another hollow, and a scrap.
-  obstacle = each(
-    box(point(4, 4, 7), point(6, 6, 15)),
-    box(point(4, 4, 2), point(6, 6, 5)),
-    inside_out(cube(7, 9)),
-    flat_scrap(point(5, 5, 5), point(5, 5, 15), point(5, 6, 15)),
-  )
-  mesh = scrambled(cube(0, 10) + inside_out(cube(2, 8)) + obstacle, seed)
-  with_tool(() => {
-    for ran in [run_job(mesh, []), run_job(cube(0, 20), [mesh])] {
-      expect ran.exit_code == 1 and ran.stdout == "" and ran.stderr.ends_with("; {stray_advice}\n")
-    }
-  })
-}
-
-test "a slanted ring is charged for less its hollow, but not less a piece in its hole" (seed: u64)
-    with scenarios {
-  with_tool(() => {
-    command = "ring.stl --units cm --density 9g/cm3 --shrinkage 0% --melt-loss 10%"
-    write_file("ring.stl", stl_text(scrambled(ring() + inside_out(cube(1, 3)), seed)))
-    expect run_command(command).stdout.ends_with("Charge: 5.040 kg\n")
-
-    loose = inside_out(box(point(5, 5, 1), point(7, 7, 3)))
-    write_file("ring.stl", stl_text(scrambled(ring() + loose, seed)))
-    ran = run_command(command)
-    expect ran.exit_code == 1 and ran.stdout == "" and ran.stderr.contains("faces the other way")
-  })
 }
 
 // Runs a job on wax.stl, with core0.stl, core1.stl and so on.
@@ -141,14 +78,6 @@ test "two cores that overlap are refused, and both are named" with scenarios {
   })
 }
 
-test "a model with a lobe that's inside out is refused" with scenarios {
-  with_tool(() => {
-    ran = run_job(crossed_box(), [])
-    expect misplaces_too_much(ran) and not ran.stderr.contains("core")
-    expect ran.stderr.contains("wax.stl passes through itself")
-  })
-}
-
 // The casting is 649.8 cm3. The middle pin is 0.6 cm3 into the hollow, and each other is 0.4 cm3.
 test "small faults are added up, and the largest is given first" with scenarios {
   with_tool(() => {
@@ -161,7 +90,7 @@ test "small faults are added up, and the largest is given first" with scenarios 
   })
 }
 
-fn with_figures_rounded(line: Str) -> Text {
+pub fn with_figures_rounded(line: Str) -> Text {
   line.split(' ').map(word => word.to_float()?.to_fixed(0) else "{word}").join(" ")
 }
 
@@ -244,7 +173,7 @@ test "a core that uses up the model is refused for that, though it sticks out to
 }
 
 // The same for a job whose meshes are all posed in the same way.
-fn misplaces_too_much_in_pose(
+pub fn misplaces_too_much_in_pose(
   wax: [Triangle],
   cores: [List<Triangle>],
   seed: u64,
@@ -326,114 +255,6 @@ test "a core that takes the same wax away twice is refused" (rise: Extent, seed:
     pair = [cube(0, 4), cube(rise, 5)]
     expect misplaces_too_much_in_pose(cube(-9, 9), pair, seed) == (rise < 3)
     expect misplaces_too_much_in_pose(cube(0, 9), pair, seed)
-  })
-}
-
-test "a surface that passes through itself and turns inside out is refused" with scenarios {
-  with_tool(() => {
-    ran = run_job(sloping_box(), [])
-    expect misplaces_too_much(ran) and ran.stderr.contains("wax.stl passes through itself")
-  })
-}
-
-// The first bar has 192 cm3 standing on the cube, and 108 cm3 within it. The second's are equal.
-test "a twisted bar is refused, though a cube covers the half that's inside out" with scenarios {
-  with_tool(() => {
-    ran = run_job(cube(0, 100) + twisted_bar(each(80, 60), 60), [])
-    expect misplaces_too_much(ran)
-      and with_figures_rounded(ran.stderr.lines()[1])
-        == "  108 cm3 where wax.stl passes through itself and is inside out; mend its mesh"
-  })
-}
-
-// The limit is about 1 cm3, and the bar's lower half has 0.75 or 1.08.
-test "a covered part that's inside out counts once toward the thousandth, even in a core"
-    with scenarios {
-  with_tool(() => {
-    (below, core) = (each(5, 6), box(point(40, 10, 90), point(60, 90, 100)))
-    cores: List<List<Triangle>> = if each(false, true) { [core] } else { [] }
-    expect misplaces_too_much(run_job(cube(0, 100) + twisted_bar(10, below), cores)) == (below == 6)
-  })
-}
-
-// Nothing in the file says whether this is a twisted hollow, or a bar that's mostly inside out.
-test "a buried surface that mostly faces inward is a hollow, even if it's twisted" with scenarios {
-  with_tool(() => {
-    ran = run_job(cube(0, 200) + twisted_bar(60, 80), [])
-    expect not misplaces_too_much(ran) and ran.stdout.contains("24 triangles, 1 hollow  7916.000")
-  })
-}
-
-test "a flat scrap far away doesn't get a twisted bar accepted" with scenarios {
-  with_tool(() => {
-    bar = moved(twisted_bar(80, 60), p => Point { x: p.x / 10, y: p.y / 10, z: p.z / 10 })
-    ran = run_job(bar + far_scrap(), [])
-    expect misplaces_too_much(ran) and ran == run_job(bar, [])
-  })
-}
-
-test "a flat scrap far away doesn't get a core that sticks out accepted" with scenarios {
-  with_tool(() => {
-    ran = run_job(cube(0, 10), [cube(8, 11) + far_scrap()])
-    expect misplaces_too_much(ran) and ran == run_job(cube(0, 10), [cube(8, 11)])
-  })
-}
-
-test "a sound mesh's scrap is part of its size and its triangles, and gets no warning"
-    with scenarios {
-  with_tool(() => {
-    write_file("wax.stl", stl_text(cube(0, 100) + far_scrap()).replace("shape", "bookendsolid"))
-    options = "--units mm --density 25000kg/m3 --shrinkage 0% --melt-loss 0%"
-    expect run_command("wax.stl {options}") == CommandResult {
-      stdout: """
-        The model measures 2501 x 2501 x 2500 mm.
-
-        Wax model       wax.stl, 14 triangles  1000.000  cm3
-        = Casting                              1000.000  cm3
-        = To fill                              1000.000  cm3
-        With shrinkage  / (100% - 0%)          1000.000  cm3
-        Weight to pour  x 25000 kg/m3            25.000  kg
-        With melt loss  / (100% - 0%)            25.000  kg
-
-        Charge: 25.000 kg
-
-        """,
-    }
-  })
-}
-
-test "a surface is refused just if part of it is inside out, even beside a sound piece" (
-  tops: [(Extent, Bool); 4],
-  seed: u64,
-) with scenarios {
-  heights = tops.map(((height, is_below)) => if is_below { -height } else { height })
-  is_twisted = heights.any(height => height < 0) and heights.any(height => height > 0)
-  twice_volume = heights.sum() + heights[1] + heights[2]
-  bar = if twice_volume < 0 { inside_out(wavy_bar(heights)) } else { wavy_bar(heights) }
-  with_tool(() => {
-    expect misplaces_too_much_in_pose(bar + cube(4, 6), [], seed) == is_twisted
-    if twice_volume != 0 {
-      expect misplaces_too_much_in_pose(bar, [], seed) == is_twisted
-    }
-  })
-}
-
-// The bar's fold has 1/4 of a cubic unit, and 1/4 of the core is below the cube.
-test "a fold in the model and a core's fault are added up" (seed: u64) with scenarios {
-  wax = wavy_bar([1, 1, -1]) + cube(3, 13)
-  core = moved(box(point(5, 5, 3), point(6, 6, 4)), p => Point { ..p, z: p.z - 250_000_000 })
-  with_tool(() => {
-    expect misplaces_too_much_in_pose(wax, [core], seed, "--core-volume 600")
-    expect not misplaces_too_much_in_pose(wax, [core], seed, "--core-volume 400")
-  })
-}
-
-test "a hollow that passes through itself, and so is subtracted twice, is refused" (
-  rise: Extent,
-  seed: u64,
-) with scenarios {
-  with_tool(() => {
-    expect misplaces_too_much_in_pose(cube(-9, 9) + inside_out(coil(rise)), [], seed)
   })
 }
 
