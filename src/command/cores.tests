@@ -210,3 +210,29 @@ test "a core that takes the same wax away twice is refused" (rise: Extent, seed:
     expect misplaces_too_much_in_pose(cube(0, 9), pair, seed)
   })
 }
+
+test "two cores may overlap where two pieces of the model do" with scenarios {
+  with_tool(() => {
+    write_file("wax.stl", stl_text(cube(0, 100) + cube(50, 150)))
+    write_file("left.stl", stl_text(cube(20, 90)))
+    write_file("right.stl", stl_text(cube(60, 130)))
+    expect run_command("wax.stl {bronze} --core left.stl --core right.stl") == CommandResult {
+      stdout: """
+        The model measures 150 x 150 x 150 mm.
+
+        Wax model       wax.stl, 24 triangles, 2 pieces  2000.000  cm3
+        - Core          left.stl, 12 triangles            343.000  cm3
+        - Core          right.stl, 12 triangles           343.000  cm3
+        = Casting                                        1314.000  cm3
+        = To fill                                        1314.000  cm3
+        With shrinkage  / (100% - 4.5%)                  1375.916  cm3
+        Weight to pour  x 8.8 g/cm3                        12.109  kg
+        With melt loss  / (100% - 5%)                      12.746  kg
+
+        Charge: 12.746 kg
+        Warning: wax.stl has several pieces; if they overlap, the charge is more than you need.
+
+        """,
+    }
+  })
+}

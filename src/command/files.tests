@@ -1,7 +1,7 @@
 // Files that can't be opened, can't be read whole or aren't watertight.
 import server/scenarios { run_command, write_file }
-import ../main { bronze, refused, with_tool }
-import ../shapes { cube, stl_text }
+import ../main { bronze, refused, run_job, with_tool }
+import ../shapes { cube, inside_out, stl_text }
 
 test "every file that can't be used is reported" with scenarios {
   with_tool(() => {
@@ -60,5 +60,28 @@ test "a leaky model or core is refused, with its bad edges" with scenarios {
           (1, 1, 0) to (0, 1, 0): open, with only the triangle at line 44
           (0, 1, 0) to (0, 0, 0): open, with only the triangle at line 58
         """)
+  })
+}
+
+test "a triangle that faces the wrong way is shown beside each of its neighbors" with scenarios {
+  with_tool(() => {
+    ran = run_job(inside_out(cube(0, 100)[..1]) + cube(0, 100)[1..], [])
+    expect ran == refused(1, """
+      wax.stl: the mesh isn't watertight; it has 3 bad edges:
+        (0, 0, 0) to (100, 100, 0): its two triangles face opposite ways, at lines 2, 9
+        (100, 100, 0) to (0, 100, 0): its two triangles face opposite ways, at lines 2, 51
+        (0, 100, 0) to (0, 0, 0): its two triangles face opposite ways, at lines 2, 65
+      """)
+  })
+}
+
+test "a leaky core is reported though the model is missing, and the exit code is 2" with scenarios {
+  with_tool(() => {
+    ran = run_command("missing.stl {bronze} --core leaky.stl")
+    expect ran.exit_code == 2 and ran.stdout == ""
+    expect ran.stderr.lines()[..2] == [
+      "waxcharge: missing.stl: no such file or folder",
+      "waxcharge: leaky.stl: the mesh isn't watertight; it has 3 bad edges:",
+    ]
   })
 }

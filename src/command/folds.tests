@@ -1,5 +1,5 @@
 // A model that passes through itself, and so takes away wax that isn't there.
-import server/scenarios
+import server/scenarios { CommandResult }
 import ../geometry { Point, Triangle }
 import ../main {
   misplaces_too_much, misplaces_too_much_in_pose, run_job, with_figures_rounded, with_tool,
@@ -77,5 +77,26 @@ test "a hollow that passes through itself, and so is subtracted twice, is refuse
 ) with scenarios {
   with_tool(() => {
     expect misplaces_too_much_in_pose(cube(-9, 9) + inside_out(coil(rise)), [], seed)
+  })
+}
+
+test "a fold that's within the thousandth is accepted, and is subtracted" with scenarios {
+  with_tool(() => {
+    expect run_job(cube(0, 100) + twisted_bar(10, 5), []) == CommandResult {
+      stdout: """
+        The model measures 100 x 100 x 110 mm.
+
+        Wax model       wax.stl, 24 triangles, 2 pieces  1002.250  cm3
+        = Casting                                        1002.250  cm3
+        = To fill                                        1002.250  cm3
+        With shrinkage  / (100% - 4.5%)                  1049.476  cm3
+        Weight to pour  x 8.8 g/cm3                         9.236  kg
+        With melt loss  / (100% - 5%)                       9.722  kg
+
+        Charge: 9.722 kg
+        Warning: wax.stl has several pieces; if they overlap, the charge is more than you need.
+
+        """,
+    }
   })
 }

@@ -1,6 +1,6 @@
 // Shells that face inward, which are subtracted as hollows or get their mesh refused.
-import server/scenarios { run_command, write_file }
-import ../main { bronze, misplaces_too_much, refused, run_job, with_tool }
+import server/scenarios { CommandResult, run_command, write_file }
+import ../main { bronze, refused, run_job, with_tool }
 import ../shapes {
   box, cube, flat_scrap, inside_out, point, ring, scrambled, stl_text, twisted_bar,
 }
@@ -72,6 +72,45 @@ test "a slanted ring is charged for less its hollow, but not less a piece in its
 test "a buried surface that mostly faces inward is a hollow, even if it's twisted" with scenarios {
   with_tool(() => {
     ran = run_job(cube(0, 200) + twisted_bar(60, 80), [])
-    expect not misplaces_too_much(ran) and ran.stdout.contains("24 triangles, 1 hollow  7916.000")
+    expect ran == CommandResult {
+      stdout: """
+        The model measures 200 x 200 x 200 mm.
+
+        Wax model       wax.stl, 24 triangles, 1 hollow  7916.000  cm3
+        = Casting                                        7916.000  cm3
+        = To fill                                        7916.000  cm3
+        With shrinkage  / (100% - 4.5%)                  8289.005  cm3
+        Weight to pour  x 8.8 g/cm3                        72.944  kg
+        With melt loss  / (100% - 5%)                      76.783  kg
+
+        Charge: 76.783 kg
+
+        """,
+    }
+  })
+}
+
+test "a piece in a hollow is added, and the model's row counts them all" with scenarios {
+  with_tool(() => {
+    wax = cube(0, 10) + inside_out(cube(1, 9)) + cube(4, 6)
+    collapsed = flat_scrap(point(50, 50, 50), point(50, 50, 50), point(60, 60, 60))[..1]
+    write_file("wax.stl", stl_text(wax + collapsed))
+    options = "--units cm --density 8800kg/m3 --shrinkage 4.5% --melt-loss 5%"
+    expect run_command("wax.stl {options}") == CommandResult {
+      stdout: """
+        The model measures 10 x 10 x 10 cm.
+
+        Wax model       wax.stl, 36 triangles, 1 collapsed and left out, 2 pieces, 1 hollow  496.000  cm3
+        = Casting                                                                            496.000  cm3
+        = To fill                                                                            496.000  cm3
+        With shrinkage  / (100% - 4.5%)                                                      519.372  cm3
+        Weight to pour  x 8800 kg/m3                                                           4.571  kg
+        With melt loss  / (100% - 5%)                                                          4.812  kg
+
+        Charge: 4.812 kg
+        Warning: wax.stl has several pieces; if they overlap, the charge is more than you need.
+
+        """,
+    }
   })
 }

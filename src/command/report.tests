@@ -2,7 +2,7 @@
 import server/scenarios { CommandResult, run_command, start_command, write_file }
 import ../main { bronze, with_tool }
 import ../shapes { box, cube, point, stl_text }
-import ./by_hand { Order, Weight, figures_by_hand, run_order }
+import ./by_hand { Order, figures_by_hand, run_order }
 
 // By hand: (1000 - 512 - 8 + 3 pi + 0.72 pi) / 0.955 * 8.8 / 0.95 = 4769.18 g.
 test "each step is shown" with scenarios {

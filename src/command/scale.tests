@@ -2,7 +2,6 @@
 import server/scenarios { CommandResult, run_command }
 import ../main { bronze, refused, run_inch_plates, run_job, six_pillars, with_tool, write_pillar }
 import ../shapes { cube }
-import ./by_hand { Weight }
 
 // The end of a report, without the spaces that line up its columns.
 fn last_lines(ran: CommandResult, count: Size) -> List<Text> {
@@ -94,6 +93,17 @@ test "a tree is refused if its step takes it over the crucible" with scenarios {
     expect run_command("{six_pillars} {bronze} --crucible 7499g --scale-step {step}") == refused(
       1,
       "the tree needs {needed} kg, but the crucible holds 7499 g, which is room for {room} copies",
+    )
+  })
+}
+
+test "a refusal gives the charge in whole steps, and the room that they leave" with scenarios {
+  with_tool(() => {
+    write_pillar()
+    tree = "--sprue 2@30x8 --copies 6 --cup 80x90to30 --crucible 6.4kg --scale-step 0.5"
+    expect run_command("wax.stl {bronze} --core core.stl {tree}") == refused(
+      1,
+      "the tree needs 6.500 kg, but the crucible holds 6.4 kg, which is room for 5 copies",
     )
   })
 }

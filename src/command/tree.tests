@@ -2,7 +2,6 @@
 import server/scenarios { CommandResult, run_command }
 import ../main { bronze, misplaces_too_much, run_job, six_pillars, with_tool, write_pillar }
 import ../shapes { cube, sunken_core }
-import ./by_hand { Weight }
 
 test "one copy with a cup has no rows for copies" with scenarios {
   with_tool(() => {
