@@ -92,7 +92,7 @@ fn reaches(edge: Edge, triangle: Triangle) -> Bool {
 
 // Returns 1 if a ray that rises from the point passes out through the triangle, -1 if it passes in,
 // and 0 if it misses. Over a closed surface that the point isn't on, these add up to 1 inside it,
-// or -1 if it's inside out, and to 0 outside it.
+// or -1 if it's flipped, and to 0 outside it.
 pub fn crossing_above(point: Point, triangle: Triangle) -> Int {
   claim result == crossing(point, triangle)
 

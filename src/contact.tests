@@ -1,4 +1,4 @@
-import ./shapes { box, cube, inside_out, moved, point }
+import ./shapes { box, cube, flipped, moved, point }
 
 fn winding(at: Point, triangles: [Triangle]) -> Int {
   triangles.sum(triangle => crossing_above(at, triangle))
@@ -10,7 +10,7 @@ fn diamond() -> List<Triangle> {
   for i in 0..8 {
     (x, y, z) = (i % 2 * 6 - 3, i / 2 % 2 * 6 - 3, i / 4 * 6 - 3)
     face = [Triangle { a: point(x, 0, 0), b: point(0, y, 0), c: point(0, 0, z), line: i }]
-    triangles.extend(if x * y * z > 0 { copy face[..] } else { inside_out(face) })
+    triangles.extend(if x * y * z > 0 { copy face[..] } else { flipped(face) })
   }
 
   triangles
@@ -27,8 +27,7 @@ test "a ray through an edge or a corner is counted once" {
 
         farthest = max(x.abs(), max(y.abs(), z.abs()))
         if farthest != 2 {
-          expect winding(point(x, y, z), inside_out(cube(-2, 2)))
-            == if farthest < 2 { -1 } else { 0 }
+          expect winding(point(x, y, z), flipped(cube(-2, 2))) == if farthest < 2 { -1 } else { 0 }
         }
       }
     }

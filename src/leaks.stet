@@ -19,10 +19,10 @@ pub spec fn is_watertight(triangles: [Triangle]) -> Bool {
   every p: Point, q: Point { is_sound(triangles, p, q) }
 }
 
-pub type Fault = open | opposed | crowded
+pub type Flaw = open | opposed | crowded
 
 // `lines` has the line of each triangle that uses the edge.
-pub data Leak { edge: Edge, fault: Fault, lines: List<Int> }
+pub data Leak { edge: Edge, flaw: Flaw, lines: List<Int> }
 
 // Returns each bad edge once, in the order of the file.
 pub fn find(triangles: [Triangle]) -> List<Leak> {
@@ -49,10 +49,10 @@ pub fn find(triangles: [Triangle]) -> List<Leak> {
     }
   }
 
-  bad.map(edge => Leak { edge, fault: fault_of(lines[edge].size), lines: lines[edge] })
+  bad.map(edge => Leak { edge, flaw: flaw_of(lines[edge].size), lines: lines[edge] })
 }
 
-table fault_of(triangle_count: Int) -> Fault {
+table flaw_of(triangle_count: Int) -> Flaw {
   1    => :open
   2    => :opposed
   else => :crowded
@@ -113,7 +113,7 @@ fn count_edges(triangles: [Triangle]) -> Map<Edge, Int> {
 
 pub fn Leak.message(self) -> Text {
   lines = @lines.map(line => "{line}").join(", ")
-  reason = match @fault {
+  reason = match @flaw {
     :open => "open, with only the triangle at line {lines}"
     :opposed => "its two triangles face opposite ways, at lines {lines}"
     :crowded => "shared by {@lines.size} triangles, at lines {lines}"

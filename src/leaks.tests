@@ -1,8 +1,8 @@
-import ./shapes { box, cube, inside_out, numbered, point }
+import ./shapes { box, cube, flipped, numbered, point }
 
 test "a closed mesh has no leaks, whichever way it faces" {
   expect find(cube(0, 1)).is_empty()
-  expect find(inside_out(cube(0, 1))).is_empty()
+  expect find(flipped(cube(0, 1))).is_empty()
   expect find(cube(0, 1) + cube(1, 2)).is_empty()  // These meet at a corner.
 }
 
@@ -17,14 +17,14 @@ test "a missing triangle leaves its three edges open" {
 test "any one flipped triangle is opposed along its three edges" {
   var triangles = cube(0, 1)
   at = each(0..12)
-  triangles[at] = inside_out([triangles[at]])[0]
+  triangles[at] = flipped([triangles[at]])[0]
   leaks = find(triangles)
   expect leaks.size == 3
-  expect leaks.all(leak => leak.fault == :opposed and leak.lines.has(triangles[at].line))
+  expect leaks.all(leak => leak.flaw == :opposed and leak.lines.has(triangles[at].line))
 }
 
 test "an opposed edge is shown with both of its triangles" {
-  triangles = inside_out(cube(0, 1)[..1]) + cube(0, 1)[1..]
+  triangles = flipped(cube(0, 1)[..1]) + cube(0, 1)[1..]
   expect find(triangles)[0].message()
     == "(0, 0, 0) to (1, 1, 0): its two triangles face opposite ways, at lines 2, 9"
 }
@@ -36,7 +36,7 @@ test "two boxes that share an edge crowd it" {
 }
 
 test "a mesh that's in the file twice is refused" {
-  expect find(cube(0, 1) + cube(0, 1)).count(leak => leak.fault == :crowded) == 18
+  expect find(cube(0, 1) + cube(0, 1)).count(leak => leak.flaw == :crowded) == 18
 }
 
 // With so few corners, random triangles often share edges.

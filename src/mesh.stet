@@ -12,7 +12,7 @@ pub data Solid {
   volume: Volume,
   bounds: Bounds,
   bounds_without_scraps: Bounds,
-  is_inside_out: Bool,
+  is_flipped: Bool,  // the whole mesh faces inward, and is measured as if it didn't
   collapsed_count: Size,
   shells: Census,
   surface: List<Triangle>,  // without the collapsed triangles
@@ -20,7 +20,7 @@ pub data Solid {
 
 pub data MeshFile { name: Text, solid: Solid }
 
-pub type Refusal = leaky(List<Leak>) | inside_out(line: Int) | no_volume
+pub type Refusal = leaky(List<Leak>) | stray(line: Int) | no_volume
 
 // A triangle that has two corners at one point has no area, so it neither leaks nor seals a leak.
 // Exporters leave them at the poles of spheres.
@@ -36,27 +36,27 @@ pub fn measure(triangles: [Triangle]) -> Solid {
 
   claim if succeeds { result.volume.value() > 0 }
 
-  // A piece that's inside out takes no metal away, and only `survey` can refuse a mesh for one.
+  // A stray shell takes no metal away, and only `survey` can refuse a mesh for one.
   claim if succeeds {
     result.volume.value()
       >= shells.material_specks(surface_of(triangles), grouping.label(surface_of(triangles)))
   }
 
-  claim if fails Refusal.inside_out(_) { shells.survey(surface_of(triangles)) fails _ }
+  claim if fails Refusal.stray(_) { shells.survey(surface_of(triangles)) fails _ }
   claim if fails Refusal.no_volume { signed_specks(surface_of(triangles)) == 0 }
 
   surface = triangles.filter(triangle => not triangle.is_collapsed())
   found = leaks.find(surface)
   if not found.is_empty() { fail Refusal.leaky(found) }
 
-  census = shells.survey(surface) catch e { fail Refusal.inside_out(e.line) }
+  census = shells.survey(surface) catch e { fail Refusal.stray(e.line) }
   enclosed = volume.enclosed_by(surface)
   if enclosed.is_zero() { fail Refusal.no_volume }
   Solid {
     volume: enclosed.abs(),
     bounds: bounds.of_mesh(surface),
     bounds_without_scraps: shells.bounds_of(census.enclosing, surface),
-    is_inside_out: enclosed.negative,
+    is_flipped: enclosed.negative,
     collapsed_count: triangles.size - surface.size,
     shells: census,
     surface,
@@ -96,7 +96,7 @@ pub fn Refusal.message(self) -> Text {
       edges = found.map(leak => "\n  {leak.message()}").join("")
       "the mesh isn't watertight; it has {found.size.with_noun("bad edge", "bad edges")}:{edges}"
     }
-    :inside_out(line) =>
+    :stray(line) =>
       "the surface that begins at line {line} faces the other way from the main one, but isn't a "
         + "hollow that lies clear inside it; if it's a hollow, move it clear or merge it with what "
         + "it touches, but don't flip it; if it's solid, flip its triangles"

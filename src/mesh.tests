@@ -1,6 +1,6 @@
 import random
 import ./geometry { Point }
-import ./shapes { box, cube, cubic_units, inside_out, moved, point, ring, scrambled, tetrahedron }
+import ./shapes { box, cube, cubic_units, flipped, moved, point, ring, scrambled, tetrahedron }
 
 type Side = Int where 1 <= it <= 1000
 type Offset = Int where -999_000_000 <= it <= 999_000_000
@@ -19,7 +19,7 @@ test "a slanted box has its base times its height, wherever it sits" (
   })
 
   expect measure(triangles).volume == cubic_units(size.0 * size.1 * size.2)
-  expect measure(inside_out(triangles)).volume == cubic_units(size.0 * size.1 * size.2)
+  expect measure(flipped(triangles)).volume == cubic_units(size.0 * size.1 * size.2)
 }
 
 test "the largest cube is measured exactly" {
@@ -38,18 +38,18 @@ test "a collapsed triangle is left out, and doesn't plug a hole" {
 test "an empty or flat mesh is refused" {
   sheet = cube(1, 2)[..1]
   expect measure([]) fails :no_volume
-  expect measure(sheet + inside_out(sheet)) fails :no_volume
+  expect measure(sheet + flipped(sheet)) fails :no_volume
 }
 
 test "pieces are added and hollows are subtracted" {
-  expect measure(cube(0, 10) + cube(20, 22) + inside_out(cube(1, 9))).volume
+  expect measure(cube(0, 10) + cube(20, 22) + flipped(cube(1, 9))).volume
     == cubic_units(1000 + 8 - 512)
 }
 
 type Span = (Int, Int)
 
 fn inward_box(x: Span, y: Span, z: Span) -> List<Triangle> {
-  inside_out(box(point(x.0, y.0, z.0), point(x.1, y.1, z.1)))
+  flipped(box(point(x.0, y.0, z.0), point(x.1, y.1, z.1)))
 }
 
 test "a box is a hollow in a slanted ring only if it's clear of the hole and the outside" {
@@ -66,7 +66,7 @@ test "a box is a hollow in a slanted ring only if it's clear of the hole and the
         if is_in_slab and misses_hole {
           expect measure(triangles).volume == cubic_units(512 - (x.1 - x.0) * (y.1 - y.0) * 2)
         } else {
-          expect measure(triangles) fails :inside_out(_)
+          expect measure(triangles) fails :stray(_)
         }
       }
     }
@@ -79,7 +79,7 @@ test "however a ring is posed, its wall can be hollow and its hole can't" (seed:
 
   // The second has all of its corners in the wall.
   stray = inward_box((5, 7), each((5, 7), (1, 11)), (1, 3))
-  expect measure(scrambled(hollowed + stray, seed)) fails :inside_out(_)
+  expect measure(scrambled(hollowed + stray, seed)) fails :stray(_)
 }
 
 // Six times a tetrahedron's volume, by its sides from the first corner.
@@ -104,7 +104,7 @@ test "a tetrahedron is a hollow in another only if all of its corners are inside
   if corners.all(((x, y, z)) => x > 0 and y > 0 and z > 0 and x + y + z < 18) {
     expect measure(triangles).volume.mul_int(6) == cubic_units(18 * 18 * 18 + sixths(corners))
   } else {
-    expect measure(triangles) fails :inside_out(_)
+    expect measure(triangles) fails :stray(_)
   }
 }
 
@@ -115,14 +115,14 @@ test "nested shells are refused if any lies in a void and faces inward" (
   var triangles = cube(-5, 5), expected = 1000, layers = 1, is_stray = false
   for at, is_inward in faces_inward {
     (shell, sign) = (cube(at - 4, 4 - at), if is_inward { -1 } else { 1 })
-    triangles.extend(if is_inward { inside_out(shell) } else { shell })
+    triangles.extend(if is_inward { flipped(shell) } else { shell })
     expected += sign * (8 - 2 * at).pow(3)
     layers += sign
     if layers < 0 { is_stray = true }
   }
 
   if is_stray {
-    expect measure(scrambled(triangles, seed)) fails :inside_out(_)
+    expect measure(scrambled(triangles, seed)) fails :stray(_)
   } else {
     expect measure(scrambled(triangles, seed)).volume == cubic_units(expected)
   }

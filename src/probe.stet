@@ -11,7 +11,7 @@ import ./volume { Volume, specks_per_cube }
 
 // A core is known by its position among the job's meshes.
 pub type Cause =
-  | inside_out
+  | fold
   | out_of_wax(core: Size)
   | overlaps_itself(core: Size)
   | overlap(first: Size, second: Size)
@@ -38,7 +38,7 @@ pub fn find_faults(meshes: [MeshFile]) -> List<Fault> {
   scan(meshes, model, [], (place, specks) => {
     // Besides the pieces' folds, a hollow that overlaps itself can take more than there is.
     times = place.folds + max(-place.inside[model], 0)
-    if times > 0 { found.get_or_insert(:inside_out, 0.0) += F64(times) * specks }
+    if times > 0 { found.get_or_insert(:fold, 0.0) += F64(times) * specks }
   })
 
   // The widest go first, so that an overlap is measured on the finer of its two cores' grids.
@@ -50,7 +50,7 @@ pub fn find_faults(meshes: [MeshFile]) -> List<Fault> {
     scan(meshes, core, [model] + earlier, (place, specks) => {
       inside = place.inside
 
-      // A part of a core that's inside out subtracts nothing, and makes up for nothing.
+      // A core's fold subtracts nothing, and makes up for nothing.
       if inside[core] <= 0 { return }
       times =
         times_misplaced(inside[model], earlier.sum(other => max(inside[other], 0)), inside[core])
@@ -220,7 +220,7 @@ fn Grid.spot(self, point: Point) -> Spot {
 }
 
 fn Grid.add(edit self, solid: Solid, owner: Size) {
-  outward = if solid.is_inside_out { -1 } else { 1 }
+  outward = if solid.is_flipped { -1 } else { 1 }
   for at, shell in solid.shells.enclosing {
     piece: u32? = if owner == model and not shell.is_hollow { u32(at) } else { none }
     for member in shell.members { @add_triangle(solid.surface[member], owner, piece, outward) }

@@ -1,4 +1,4 @@
-import ./shapes { box, cube, inside_out, moved, point, scrambled, scraps, sloping_box, twisted_bar }
+import ./shapes { box, cube, flipped, moved, point, scrambled, scraps, sloping_box, twisted_bar }
 
 fn faults_of(wax: [Triangle], cores: [List<Triangle>]) -> List<Fault> {
   find_faults(([copy wax] + cores).map(surface => MeshFile {
@@ -14,7 +14,7 @@ fn misplaced_units(core: [Triangle], wax: [Triangle]) -> F64 {
 }
 
 test "the part of a core that's out of the wax is found to within 2%, in any pose" (seed: u64) {
-  wax = cube(0, 10) + inside_out(cube(1, 5))
+  wax = cube(0, 10) + flipped(cube(1, 5))
   (core, outside) = each((cube(1, 5), 64.0), (cube(3, 8), 8.0), (cube(6, 12), 152.0))
   found = misplaced_units(scrambled(core, seed), scrambled(wax, seed))
   expect (found - outside).abs() < 0.02 * outside
@@ -74,7 +74,7 @@ test "where two pieces of wax overlap, there's wax for two cores, but not for th
   expect (units(total(faults_of(wax, [core, core, core]))) - 1.0).abs() < 0.02
 }
 
-test "a core's inside-out part isn't misplaced, and doesn't excuse a core that is" {
+test "a core's fold isn't misplaced, and doesn't excuse a core that is" {
   twisted = sloping_box()
   expect misplaced_units(twisted, cube(0, 100)) < 1e-6
 
@@ -95,7 +95,7 @@ fn boxes(covers: Covers) -> List<List<Triangle>> {
 }
 
 // A core that's the same as a sound piece has all of that piece's wax to take.
-test "all of a piece's inside-out part is found, once, whatever pieces and cores cover it" (
+test "all of a piece's fold is found, once, whatever pieces and cores cover it" (
   heights: (Step, Step),
   covers: Covers,
   has_cores: Bool,
@@ -107,7 +107,7 @@ test "all of a piece's inside-out part is found, once, whatever pieces and cores
   wax = twisted_bar(below + 4 * heights.1, below) + pieces.flatten()
   cores = pieces.filter(_ => has_cores).map(piece => scrambled(piece, seed))
 
-  faults = faults_of(scrambled(if is_flipped { inside_out(wax) } else { wax }, seed), cores)
+  faults = faults_of(scrambled(if is_flipped { flipped(wax) } else { wax }, seed), cores)
   expect (units(total(faults)) / F64(30 * below * below) - 1.0).abs() < 0.03
 }
 
@@ -115,7 +115,7 @@ test "sound pieces and their hollows misplace nothing, however they overlap" (
   covers: Covers,
   seed: u64,
 ) {
-  hollowed = cube(-5, 215) + inside_out(cube(-3, -1)) + inside_out(cube(212, 214))
+  hollowed = cube(-5, 215) + flipped(cube(-3, -1)) + flipped(cube(212, 214))
   faults = faults_of(scrambled(hollowed + boxes(covers).flatten(), seed), [])
   expect units(total(faults)) < 1e-3
 }

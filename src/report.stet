@@ -172,7 +172,7 @@ pub fn too_much_misplaced(
   for at, fault in ranked {
     if at > 0 and fault.volume.mul_int(10_000).compare(casting) <= 0 { break }
     message += "\n  {volume_text(fault.volume, unit)} where {explain(fault.cause, meshes)}"
-    if fault.cause is not :inside_out { names_a_core = true }
+    if fault.cause is not :fold { names_a_core = true }
   }
 
   if names_a_core {
@@ -185,7 +185,7 @@ pub fn too_much_misplaced(
 
 fn explain(cause: Cause, meshes: [MeshFile]) -> Text {
   match cause {
-    :inside_out => "{meshes[0].name} passes through itself and is inside out; mend its mesh"
+    :fold => "{meshes[0].name} passes through itself and is inside out; mend its mesh"
     :out_of_wax(core) => "{meshes[core].name} is outside the wax, or in its hollow"
     :overlaps_itself(core) => "{meshes[core].name} overlaps itself"
     :overlap(first, second) => "{meshes[first].name} overlaps {meshes[second].name}"

@@ -1,4 +1,4 @@
-import ./shapes { cube, inside_out, moved, point, scrambled, scraps, tetrahedron, twisted_bar }
+import ./shapes { cube, flipped, moved, point, scrambled, scraps, tetrahedron, twisted_bar }
 
 test "a scrap encloses nothing, in any pose" (seed: u64) {
   for scrap in scraps() { expect encloses_nothing(scrambled(scrap, seed)) }
@@ -7,7 +7,7 @@ test "a scrap encloses nothing, in any pose" (seed: u64) {
 test "a surface whose parts cancel encloses something, and so does the thinnest piece" (seed: u64) {
   sliver =
     tetrahedron(point(0, 0, 0), point(9, 0, 0), point(0, 9, 0), Point { ..point(9, 9, 0), z: 1 })
-  for surface in [twisted_bar(60, 60), cube(0, 2) + inside_out(cube(1, 3)), sliver] {
+  for surface in [twisted_bar(60, 60), cube(0, 2) + flipped(cube(1, 3)), sliver] {
     expect not encloses_nothing(scrambled(surface, seed))
   }
 }
@@ -15,5 +15,5 @@ test "a surface whose parts cancel encloses something, and so does the thinnest 
 test "the largest surfaces are told apart" {
   widest = tetrahedron(point(-1, -1, -1), point(1, 1, -1), point(-1, 1, 1), point(1, -1, 1))
   huge = moved(widest, p => point(p.x, p.y, p.z))
-  expect not encloses_nothing(huge) and encloses_nothing(huge + inside_out(huge))
+  expect not encloses_nothing(huge) and encloses_nothing(huge + flipped(huge))
 }

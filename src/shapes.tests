@@ -32,7 +32,7 @@ pub fn stl_text(triangles: [Triangle]) -> Text {
   text + "endsolid shape\n"
 }
 
-pub fn inside_out(triangles: [Triangle]) -> List<Triangle> {
+pub fn flipped(triangles: [Triangle]) -> List<Triangle> {
   triangles.map(triangle => Triangle { ..triangle, b: triangle.c, c: triangle.b })
 }
 
@@ -125,10 +125,10 @@ pub fn ring() -> List<Triangle> {
 }
 
 // This has 657,000 cubic units of wax.
-pub fn hollow_cube() -> List<Triangle> { cube(0, 100) + inside_out(cube(15, 85)) }
+pub fn hollow_cube() -> List<Triangle> { cube(0, 100) + flipped(cube(15, 85)) }
 
 // This has 504 cubic units of wax.
-pub fn hollow_ring() -> List<Triangle> { ring() + inside_out(cube(1, 3)) }
+pub fn hollow_ring() -> List<Triangle> { ring() + flipped(cube(1, 3)) }
 
 // A core for `cube(0, 100)`, whose base is this many thousandths of a unit below the cube's.
 pub fn sunken_core(depth: Int) -> List<Triangle> {
@@ -143,20 +143,20 @@ pub fn poking_core(wall: Int, reach: Int) -> List<Triangle> {
   box(Point { x: -reach * 1_000_000, y: near, z: near }, Point { x: far, y: far, z: far })
 }
 
-// Two sides of this box cross. That leaves lobes of 2000 and 500 cm3, and the upper is inside out.
+// Two sides of this box cross. That leaves lobes of 2000 and 500 cm3, and the upper is a fold.
 pub fn crossed_box() -> List<Triangle> {
   upright = box(point(-100, -100, 0), point(100, 100, 150))
   moved(upright, p => if p.z == 0 { p } else { Point { ..p, x: -p.x / 2 } })
 }
 
 // The top of this box slopes down through its floor. That leaves wedges of 333 and 83 cm3, and the
-// second is inside out.
+// second is a fold.
 pub fn sloping_box() -> List<Triangle> {
   moved(cube(0, 100), p => if p.x == 0 { p } else { Point { ..p, z: -p.z / 2 } })
 }
 
 // A bar 60 deep, whose sides cross over at z = 100. It's `above` tall over that, and sound there,
-// and `below` tall under it, and inside out. Each half holds 30 times its height squared.
+// and `below` tall under it, which is a fold. Each half holds 30 times its height squared.
 pub fn twisted_bar(above: Int, below: Int) -> List<Triangle> {
   moved(box(point(-1, 20, -below), point(1, 80, above)), p => Point {
     x: point(50, 0, 0).x + p.x.sign() * p.z / 2,
@@ -165,8 +165,7 @@ pub fn twisted_bar(above: Int, below: Int) -> List<Triangle> {
   })
 }
 
-// A bar whose top is at each of these heights in turn. It's inside out where that's below its
-// floor.
+// A bar whose top is at each of these heights in turn. It has a fold where that's below its floor.
 pub fn wavy_bar(heights: [Int]) -> List<Triangle> {
   rims = List.filled_by(heights.size, x => {
     [(0, 0), (1, 0), (1, heights[x]), (0, heights[x])].map(((y, z)) => point(x, y, z))

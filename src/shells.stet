@@ -18,8 +18,9 @@ pub data Shell { members: List<Size>, is_hollow: Bool }
 // cancel, though they're counted as neither pieces nor hollows.
 pub data Census { pieces: Size, hollows: Size, enclosing: List<Shell> }
 
-// `line` is where the shell's first triangle is.
-pub data InsideOut { line: Int }
+// A shell that faces the other way from the largest, but is no hollow. `line` is where its first
+// triangle is.
+pub data Stray { line: Int }
 
 // A mesh, and the shell that each of its triangles is in.
 spec data Shells { triangles: List<Triangle>, shell_of: List<Size> }
@@ -106,7 +107,7 @@ pub fn survey(triangles: [Triangle]) -> Census {
     }
   }
 
-  claim if fails InsideOut { line } {
+  claim if fails Stray { line } {
     any main in 0..triangles.size {
       mesh.is_largest(main)
         and any shell, first in triangles { mesh.is_stray(shell, main) and first.line == line }
@@ -224,7 +225,7 @@ fn check_hollows(triangles: [Triangle], shell_of: [Size], hollows: Set<Size>, fa
     every shell in hollows { mesh.is_hollow(shell) }
   }
 
-  claim if fails InsideOut { line } {
+  claim if fails Stray { line } {
     any shell in hollows { not mesh.is_hollow(shell) and triangles[shell].line == line }
   }
 
@@ -237,7 +238,7 @@ fn check_hollows(triangles: [Triangle], shell_of: [Size], hollows: Set<Size>, fa
 
     shell = shell_of[at]
     if hollows.has(shell) and touches_another(triangle, shell, triangles, shell_of, tree) {
-      fail InsideOut { line: triangles[shell].line }
+      fail Stray { line: triangles[shell].line }
     }
   }
 
@@ -246,7 +247,7 @@ fn check_hollows(triangles: [Triangle], shell_of: [Size], hollows: Set<Size>, fa
     invariant every done in hollows { _rest.has(done) or mesh.is_hollow(done) }
 
     winding = winding_at(triangles[shell].a, shell, triangles, shell_of, tree)
-    if winding * facing < 1 { fail InsideOut { line: triangles[shell].line } }
+    if winding * facing < 1 { fail Stray { line: triangles[shell].line } }
   }
 }
 

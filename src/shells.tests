@@ -1,11 +1,11 @@
 import random
-import ./shapes { box, cube, inside_out, numbered, point }
+import ./shapes { box, cube, flipped, numbered, point }
 
-fn hollow(low: Int, high: Int) -> List<Triangle> { inside_out(cube(low, high)) }
+fn hollow(low: Int, high: Int) -> List<Triangle> { flipped(cube(low, high)) }
 
 fn counts(census: Census) -> (Size, Size) { (census.pieces, census.hollows) }
 
-test "pieces and hollows are counted, even if the whole mesh is inside out" {
+test "pieces and hollows are counted, even if the whole mesh is flipped" {
   (triangles, pieces, hollows) = each(
     (cube(0, 9), 1, 0),
     (cube(0, 9) + cube(9, 12), 2, 0),
@@ -14,28 +14,28 @@ test "pieces and hollows are counted, even if the whole mesh is inside out" {
     (cube(0, 9) + hollow(1, 8) + cube(2, 7) + hollow(3, 6), 2, 2),
   )
   expect counts(survey(triangles)) == (pieces, hollows)
-  expect counts(survey(inside_out(triangles))) == (pieces, hollows)
+  expect counts(survey(flipped(triangles))) == (pieces, hollows)
 }
 
-test "an inside-out shell is refused unless it's clear inside" {
+test "a flipped shell is a stray unless it's clear inside" {
   // Far off, just as large, sharing a corner, poking out, and against a wall.
   stray = each(
     hollow(20, 22),
     hollow(20, 29),
     hollow(9, 11),
     hollow(5, 11),
-    inside_out(box(point(0, 1, 1), point(3, 3, 3))),
+    flipped(box(point(0, 1, 1), point(3, 3, 3))),
   )
-  expect survey(numbered(cube(0, 9) + stray)) fails InsideOut { line: 86 }
+  expect survey(numbered(cube(0, 9) + stray)) fails Stray { line: 86 }
 }
 
 test "a hollow can't be inside or across another" {
-  expect survey(cube(0, 9) + hollow(1, 6) + each(hollow(2, 5), hollow(4, 8))) fails InsideOut { .. }
+  expect survey(cube(0, 9) + hollow(1, 6) + each(hollow(2, 5), hollow(4, 8))) fails Stray { .. }
 }
 
-test "an inside-out bar between two pieces is refused, though all its corners are buried" {
+test "a flipped bar between two pieces is a stray, though all its corners are buried" {
   pieces = cube(0, 9) + box(point(20, 0, 0), point(29, 9, 9))
-  expect survey(pieces + inside_out(box(point(4, 4, 4), point(24, 5, 5)))) fails InsideOut { .. }
+  expect survey(pieces + flipped(box(point(4, 4, 4), point(24, 5, 5)))) fails Stray { .. }
 }
 
 test "the order of the triangles doesn't matter" (seed: u64) {

@@ -20,7 +20,7 @@ pub spec fn determinant(t: Triangle) -> Int {
 
 pub spec fn signed_specks(triangles: [Triangle]) -> Int { triangles.sum(t => determinant(t)) }
 
-// The volume inside a watertight mesh. It's negative if the mesh is inside out.
+// The volume inside a watertight mesh. It's negative if the mesh is flipped.
 pub fn enclosed_by(triangles: [Triangle]) -> Integer {
   claim result.value() == signed_specks(triangles)
 

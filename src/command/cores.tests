@@ -6,7 +6,7 @@ import ../main {
   with_tool,
 }
 import ../shapes {
-  box, coil, cube, hollow_cube, hollow_ring, inside_out, point, poking_core, stl_text, sunken_core,
+  box, coil, cube, flipped, hollow_cube, hollow_ring, point, poking_core, stl_text, sunken_core,
 }
 
 const core_advice =
@@ -175,7 +175,7 @@ test "a core is refused just if it takes away wax that isn't there, though it ma
   is_all_in_wax = core.cells.all(is_in_hollow_ring)
   with_tool(() => {
     expect misplaces_too_much_in_pose(hollow_ring(), [core.surface], seed) == not is_all_in_wax
-    expect misplaces_too_much_in_pose(hollow_ring(), [inside_out(core.surface)], seed)
+    expect misplaces_too_much_in_pose(hollow_ring(), [flipped(core.surface)], seed)
       == not is_all_in_wax
   })
 }

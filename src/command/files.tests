@@ -1,7 +1,7 @@
 // Files that can't be opened, can't be read whole or aren't watertight.
 import server/scenarios { run_command, write_file }
 import ../main { bronze, refused, run_job, with_tool }
-import ../shapes { cube, inside_out, stl_text }
+import ../shapes { cube, flipped, stl_text }
 
 test "every file that can't be used is reported" with scenarios {
   with_tool(() => {
@@ -65,7 +65,7 @@ test "a leaky model or core is refused, with its bad edges" with scenarios {
 
 test "a triangle that faces the wrong way is shown beside each of its neighbors" with scenarios {
   with_tool(() => {
-    ran = run_job(inside_out(cube(0, 100)[..1]) + cube(0, 100)[1..], [])
+    ran = run_job(flipped(cube(0, 100)[..1]) + cube(0, 100)[1..], [])
     expect ran == refused(1, """
       wax.stl: the mesh isn't watertight; it has 3 bad edges:
         (0, 0, 0) to (100, 100, 0): its two triangles face opposite ways, at lines 2, 9

@@ -5,12 +5,12 @@ import ../main {
   misplaces_too_much, misplaces_too_much_in_pose, run_job, with_figures_rounded, with_tool,
 }
 import ../shapes {
-  box, coil, crossed_box, cube, inside_out, moved, point, sloping_box, twisted_bar, wavy_bar,
+  box, coil, crossed_box, cube, flipped, moved, point, sloping_box, twisted_bar, wavy_bar,
 }
 
 type Height = Int where 1 <= it <= 3
 
-test "a model with a lobe that's inside out is refused" with scenarios {
+test "a model with a lobe that's a fold is refused" with scenarios {
   with_tool(() => {
     ran = run_job(crossed_box(), [])
     expect misplaces_too_much(ran) and not ran.stderr.contains("core")
@@ -18,7 +18,7 @@ test "a model with a lobe that's inside out is refused" with scenarios {
   })
 }
 
-test "a surface that passes through itself and turns inside out is refused" with scenarios {
+test "a surface that passes through itself and makes a fold is refused" with scenarios {
   with_tool(() => {
     ran = run_job(sloping_box(), [])
     expect misplaces_too_much(ran) and ran.stderr.contains("wax.stl passes through itself")
@@ -26,7 +26,7 @@ test "a surface that passes through itself and turns inside out is refused" with
 }
 
 // The first bar has 192 cm3 standing on the cube, and 108 cm3 within it. The second's are equal.
-test "a twisted bar is refused, though a cube covers the half that's inside out" with scenarios {
+test "a twisted bar is refused, though a cube covers its fold" with scenarios {
   with_tool(() => {
     ran = run_job(cube(0, 100) + twisted_bar(each(80, 60), 60), [])
     expect misplaces_too_much(ran)
@@ -36,8 +36,7 @@ test "a twisted bar is refused, though a cube covers the half that's inside out"
 }
 
 // The limit is about 1 cm3, and the bar's lower half has 0.75 or 1.08.
-test "a covered part that's inside out counts once toward the thousandth, even in a core"
-    with scenarios {
+test "a covered fold counts once toward the thousandth, even in a core" with scenarios {
   with_tool(() => {
     (below, core) = (each(5, 6), box(point(40, 10, 90), point(60, 90, 100)))
     cores: List<List<Triangle>> = if each(false, true) { [core] } else { [] }
@@ -45,14 +44,14 @@ test "a covered part that's inside out counts once toward the thousandth, even i
   })
 }
 
-test "a surface is refused just if part of it is inside out, even beside a sound piece" (
+test "a surface is refused just if it has a fold, even beside a sound piece" (
   tops: [(Height, Bool); 4],
   seed: u64,
 ) with scenarios {
   heights = tops.map(((height, is_below)) => if is_below { -height } else { height })
   is_twisted = heights.any(height => height < 0) and heights.any(height => height > 0)
   twice_volume = heights.sum() + heights[1] + heights[2]
-  bar = if twice_volume < 0 { inside_out(wavy_bar(heights)) } else { wavy_bar(heights) }
+  bar = if twice_volume < 0 { flipped(wavy_bar(heights)) } else { wavy_bar(heights) }
   with_tool(() => {
     expect misplaces_too_much_in_pose(bar + cube(4, 6), [], seed) == is_twisted
     if twice_volume != 0 {
@@ -76,7 +75,7 @@ test "a hollow that passes through itself, and so is subtracted twice, is refuse
   seed: u64,
 ) with scenarios {
   with_tool(() => {
-    expect misplaces_too_much_in_pose(cube(-9, 9) + inside_out(coil(rise)), [], seed)
+    expect misplaces_too_much_in_pose(cube(-9, 9) + flipped(coil(rise)), [], seed)
   })
 }
 

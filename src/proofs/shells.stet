@@ -1,4 +1,4 @@
-// Terms and lemmas for telling a hollow from a piece that's inside out.
+// Terms and lemmas for telling a hollow from a stray.
 part of shells
 
 spec fn value_at(volumes: Map<Size, Integer>, shell: Size) -> Int {
