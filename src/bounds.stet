@@ -36,11 +36,12 @@ pub fn of_triangle(triangle: Triangle) -> Bounds {
   at(triangle.a).joined(at(triangle.b)).joined(at(triangle.c))
 }
 
-pub fn of_mesh(triangles: [Triangle]) -> Bounds {
-  require not triangles.is_empty()
+// The box around all of the items' boxes.
+pub fn of_all<T>(items: [T], box_of: fn(T) -> Bounds) -> Bounds {
+  require not items.is_empty()
 
-  var bounds = of_triangle(triangles[0])
-  for triangle in triangles { bounds = bounds.joined(of_triangle(triangle)) }
+  var bounds = box_of(items[0])
+  for item in items[1..] { bounds = bounds.joined(box_of(item)) }
   bounds
 }
 

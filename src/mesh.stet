@@ -5,7 +5,7 @@ import ./bounds { Bounds }
 import ./geometry { Edge, Point, Triangle }
 import ./grouping
 import ./leaks { Leak, is_watertight, runs }
-import ./shells { Census }
+import ./shells { Kind, Shell }
 import ./volume { Volume, determinant, signed_specks }
 
 pub data Solid {
@@ -14,9 +14,11 @@ pub data Solid {
   bounds_without_scraps: Bounds,
   is_flipped: Bool,  // the whole mesh faces inward, and is measured as if it didn't
   collapsed_count: Size,
-  shells: Census,
-  surface: List<Triangle>,  // without the collapsed triangles
+  shells: List<Shell>,        // without the scraps
+  triangles: List<Triangle>,  // without the collapsed ones
 }
+
+pub fn Solid.count(self, kind: Kind) -> Size { @shells.count(shell => shell.kind == kind) }
 
 pub data MeshFile { name: Text, solid: Solid }
 
@@ -24,14 +26,14 @@ pub type Refusal = leaky(List<Leak>) | stray(line: Int) | no_volume
 
 // A triangle that has two corners at one point has no area, so it neither leaks nor seals a leak.
 // Exporters leave them at the poles of spheres.
-spec fn surface_of(triangles: [Triangle]) -> [Triangle] {
+spec fn uncollapsed(triangles: [Triangle]) -> [Triangle] {
   triangles.filter(t => t.a != t.b and t.b != t.c and t.c != t.a)
 }
 
 pub fn measure(triangles: [Triangle]) -> Solid {
-  claim (fails Refusal.leaky(_)) == not is_watertight(surface_of(triangles))
+  claim (fails Refusal.leaky(_)) == not is_watertight(uncollapsed(triangles))
   claim if succeeds {
-    result.volume.value() == signed_specks(surface_of(triangles)).abs()
+    result.volume.value() == signed_specks(uncollapsed(triangles)).abs()
   }
 
   claim if succeeds { result.volume.value() > 0 }
@@ -39,27 +41,27 @@ pub fn measure(triangles: [Triangle]) -> Solid {
   // A stray shell takes no metal away, and only `survey` can refuse a mesh for one.
   claim if succeeds {
     result.volume.value()
-      >= shells.material_specks(surface_of(triangles), grouping.label(surface_of(triangles)))
+      >= shells.material_specks(uncollapsed(triangles), grouping.label(uncollapsed(triangles)))
   }
 
-  claim if fails Refusal.stray(_) { shells.survey(surface_of(triangles)) fails _ }
-  claim if fails Refusal.no_volume { signed_specks(surface_of(triangles)) == 0 }
+  claim if fails Refusal.stray(_) { shells.survey(uncollapsed(triangles)) fails _ }
+  claim if fails Refusal.no_volume { signed_specks(uncollapsed(triangles)) == 0 }
 
-  surface = triangles.filter(triangle => not triangle.is_collapsed())
-  found = leaks.find(surface)
+  kept = triangles.filter(triangle => not triangle.is_collapsed())
+  found = leaks.find(kept)
   if not found.is_empty() { fail Refusal.leaky(found) }
 
-  census = shells.survey(surface) catch e { fail Refusal.stray(e.line) }
-  enclosed = volume.enclosed_by(surface)
+  surveyed = shells.survey(kept) catch e { fail Refusal.stray(e.line) }
+  enclosed = volume.enclosed_by(kept)
   if enclosed.is_zero() { fail Refusal.no_volume }
   Solid {
     volume: enclosed.abs(),
-    bounds: bounds.of_mesh(surface),
-    bounds_without_scraps: shells.bounds_of(census.enclosing, surface),
+    bounds: bounds.of_all(kept, bounds.of_triangle),
+    bounds_without_scraps: bounds.of_all(surveyed, shell => shell.bounds(kept)),
     is_flipped: enclosed.negative,
-    collapsed_count: triangles.size - surface.size,
-    shells: census,
-    surface,
+    collapsed_count: triangles.size - kept.size,
+    shells: surveyed,
+    triangles: kept,
   }
 }
 
@@ -87,7 +89,7 @@ pub proof fn volume_ignores_position(here: [Triangle], there: [Triangle], shift:
   collapsed_add_nothing(here, shift)
   collapsed_add_nothing(there, shift)
   moving_adds_what_is_swept(here, there, shift)
-  if is_watertight(surface_of(here)) { watertight_sweeps_nothing(surface_of(here), shift) }
+  if is_watertight(uncollapsed(here)) { watertight_sweeps_nothing(uncollapsed(here), shift) }
 }
 
 pub fn Refusal.message(self) -> Text {

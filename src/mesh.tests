@@ -31,7 +31,7 @@ test "a collapsed triangle is left out, and doesn't plug a hole" {
   triangles = cube(0, 2)
   collapsed = Triangle { ..triangles[0], c: triangles[0].a }
   solid = measure(triangles + [collapsed])
-  expect (solid.volume, solid.surface.size, solid.collapsed_count) == (cubic_units(8), 12, 1)
+  expect (solid.volume, solid.triangles.size, solid.collapsed_count) == (cubic_units(8), 12, 1)
   expect measure(triangles[1..] + [collapsed]) fails :leaky(_)
 }
 

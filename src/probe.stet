@@ -125,7 +125,7 @@ fn scan(meshes: [MeshFile], subject: Size, others: [Size], visit: fn(Place, F64)
   specks_per_length = footprint(grid.bounds) / rays_per_footprint * F64(specks_per_cube)
   var place = Place {
     inside: List.filled(meshes.size, 0),
-    in_piece: List.filled(meshes[model].solid.shells.enclosing.size, 0),
+    in_piece: List.filled(meshes[model].solid.shells.size, 0),
   }
 
   for edit ray in grid.rays {
@@ -221,9 +221,11 @@ fn Grid.spot(self, point: Point) -> Spot {
 
 fn Grid.add(edit self, solid: Solid, owner: Size) {
   outward = if solid.is_flipped { -1 } else { 1 }
-  for at, shell in solid.shells.enclosing {
-    piece: u32? = if owner == model and not shell.is_hollow { u32(at) } else { none }
-    for member in shell.members { @add_triangle(solid.surface[member], owner, piece, outward) }
+  for at, shell in solid.shells {
+    piece: u32? = if owner == model and shell.kind != :hollow { u32(at) } else { none }
+    for member in shell.members {
+      @add_triangle(solid.triangles[member], owner, piece, outward)
+    }
   }
 }
 

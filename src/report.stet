@@ -108,7 +108,7 @@ fn tree_rows(job: Job, steps: Steps) -> List<List<Text>> {
 // These aren't errors, since a flush core can reach out by a rounding, and pieces needn't overlap.
 fn warnings(model: MeshFile, cores: [Core]) -> List<Text> {
   var found = List<Text>()
-  if model.solid.shells.pieces > 1 {
+  if model.solid.count(:piece) > 1 {
     found.push("{model.name} has several pieces; if they overlap, the charge is more than you need")
   }
 
@@ -119,7 +119,7 @@ fn warnings(model: MeshFile, cores: [Core]) -> List<Text> {
       found.push("{core.name} reaches outside the model; if the core really sticks out, {short}")
     }
 
-    if core.solid.shells.pieces > 1 {
+    if core.solid.count(:piece) > 1 {
       found.push("{core.name} has several pieces; if they overlap, {short}")
     }
   }
@@ -129,13 +129,11 @@ fn warnings(model: MeshFile, cores: [Core]) -> List<Text> {
 
 fn describe(file: MeshFile) -> Text {
   solid = file.solid
-  var text = "{file.name}, {solid.surface.size} triangles"
+  var text = "{file.name}, {solid.triangles.size} triangles"
   if solid.collapsed_count > 0 { text += ", {solid.collapsed_count} collapsed and left out" }
-  if solid.shells.pieces > 1 { text += ", {solid.shells.pieces} pieces" }
-  if solid.shells.hollows > 0 {
-    text += ", {solid.shells.hollows.with_noun("hollow", "hollows")}"
-  }
-
+  (pieces, hollows) = (solid.count(:piece), solid.count(:hollow))
+  if pieces > 1 { text += ", {pieces} pieces" }
+  if hollows > 0 { text += ", {hollows.with_noun("hollow", "hollows")}" }
   text
 }
 

@@ -1,14 +1,14 @@
-// Tells a scrap, which encloses nothing, from a surface whose sound and inside-out parts cancel.
+// Tells a scrap, which encloses nothing, from a balanced shell, whose folds cancel the rest of it.
 // Both have a volume of zero.
 import ./geometry { Edge, Point, Triangle }
 
-// Returns true if a closed surface has no point inside it, facing either way.
+// Returns true if a shell has no point inside it, facing either way.
 //
 // That's so just when the triangles in each plane cancel. They do if their sides cancel along each
 // line of that plane, and the sides do if as many of them start at each point as end there.
-pub fn encloses_nothing(surface: [Triangle]) -> Bool {
+pub fn encloses_nothing(shell: [Triangle]) -> Bool {
   var unmatched = Map<End, Int>()
-  for triangle in surface {
+  for triangle in shell {
     plane = reduced(normal(triangle)) else continue
     for edge in triangle.edges() {
       line = reduced(along(edge)) else panic("a triangle with an area has three sides")

@@ -1,6 +1,14 @@
-// A watertight mesh may have several separate surfaces, called shells. One that faces the other way
-// from the largest takes away volume. That's right for a hollow, but would leave the pour short if
-// it's really a solid piece that was exported inside out.
+// Splits a watertight mesh into shells, which are its separate closed surfaces, and says what each
+// is. These words have one meaning throughout the program:
+//
+// - A piece faces the same way as the largest shell, and its volume is added.
+// - A hollow faces the other way and lies clear inside material, and its volume is subtracted.
+// - A stray faces the other way, but is no hollow. It may be solid wax, and subtracting that would
+//   leave the pour short, so its mesh is refused.
+// - A fold is the inside-out part of a shell that passes through itself.
+// - A balanced shell has no volume, since its folds cancel the rest of it.
+// - A scrap has no volume, since it encloses nothing.
+// - A mesh or a shell is flipped if the whole of it faces inward.
 part proofs/shells
 
 import big { Integer }
@@ -11,38 +19,36 @@ import ./grouping
 import ./scrap
 import ./volume { determinant, signed_specks }
 
+pub type Kind = piece | hollow | balanced
+
 // `members` are the positions of its triangles in the mesh.
-pub data Shell { members: List<Size>, is_hollow: Bool }
+pub data Shell { kind: Kind, members: List<Size> }
 
-// `enclosing` has every shell but the scraps. That includes any whose sound and inside-out parts
-// cancel, though they're counted as neither pieces nor hollows.
-pub data Census { pieces: Size, hollows: Size, enclosing: List<Shell> }
-
-// A shell that faces the other way from the largest, but is no hollow. `line` is where its first
-// triangle is.
+// `line` is where the shell's first triangle is.
 pub data Stray { line: Int }
 
-// A mesh, and the shell that each of its triangles is in.
-spec data Shells { triangles: List<Triangle>, shell_of: List<Size> }
+// A mesh, and the shell that each of its triangles is in. A shell's label is the position of its
+// first triangle.
+spec data LabeledMesh { triangles: List<Triangle>, shell_of: List<Size> }
 
-spec fn Shells.is_in(self, at: Int, shell: Int) -> Bool {
+spec fn LabeledMesh.is_in(self, at: Int, shell: Int) -> Bool {
   0 <= at < @shell_of.size and @shell_of[at] == shell
 }
 
-spec fn Shells.share(self, at: Int, shell: Int) -> Int {
+spec fn LabeledMesh.share(self, at: Int, shell: Int) -> Int {
   if @is_in(at, shell) and at < @triangles.size { determinant(@triangles[at]) } else { 0 }
 }
 
 // A shell's volume, which is negative if it faces inward.
-spec fn Shells.specks(self, shell: Int) -> Int {
+spec fn LabeledMesh.specks(self, shell: Int) -> Int {
   range_list(0, @triangles.size).sum(at => @share(at, shell))
 }
 
-spec fn Shells.is_largest(self, shell: Int) -> Bool {
+spec fn LabeledMesh.is_largest(self, shell: Int) -> Bool {
   every other in 0..@triangles.size { @specks(other).abs() <= @specks(shell).abs() }
 }
 
-spec fn Shells.touches_outsider(self, triangle: Triangle, shell: Int) -> Bool {
+spec fn LabeledMesh.touches_outsider(self, triangle: Triangle, shell: Int) -> Bool {
   any at, other in @triangles {
     not @is_in(at, shell)
       and overlap(around(other), around(triangle))
@@ -50,7 +56,7 @@ spec fn Shells.touches_outsider(self, triangle: Triangle, shell: Int) -> Bool {
   }
 }
 
-spec fn Shells.is_clear(self, shell: Int) -> Bool {
+spec fn LabeledMesh.is_clear(self, shell: Int) -> Bool {
   every at, triangle in @triangles {
     not (@is_in(at, shell) and @touches_outsider(triangle, shell))
   }
@@ -60,7 +66,7 @@ spec fn ray_from(corner: Point) -> Bounds {
   Bounds { low: corner, high: Point { ..corner, z: max_coordinate } }
 }
 
-spec fn Shells.crossing_of_outsider(self, at: Int, corner: Point, shell: Int) -> Int {
+spec fn LabeledMesh.crossing_of_outsider(self, at: Int, corner: Point, shell: Int) -> Int {
   if 0 <= at < @triangles.size and not @is_in(at, shell) {
     contact.crossing(corner, @triangles[at])
   } else {
@@ -69,7 +75,7 @@ spec fn Shells.crossing_of_outsider(self, at: Int, corner: Point, shell: Int) ->
 }
 
 // How many of the other shells surround a corner, less those that do so facing inward.
-spec fn Shells.winding(self, corner: Point, shell: Int) -> Int {
+spec fn LabeledMesh.winding(self, corner: Point, shell: Int) -> Int {
   range_list(0, @triangles.size)
     .filter(at => overlap(around(@triangles[at]), ray_from(corner)))
     .sum(at => @crossing_of_outsider(at, corner, shell))
@@ -78,29 +84,28 @@ spec fn Shells.winding(self, corner: Point, shell: Int) -> Int {
 spec fn are_opposed(a: Int, b: Int) -> Bool { a < 0 < b or b < 0 < a }
 
 // A hollow touches no other shell, and lies in material whose surface faces the other way.
-spec fn Shells.is_hollow(self, shell: Int) -> Bool {
+spec fn LabeledMesh.is_hollow(self, shell: Int) -> Bool {
   0 <= shell < @triangles.size
     and @is_clear(shell)
     and are_opposed(@specks(shell), @winding(@triangles[shell].a, shell))
 }
 
-spec fn Shells.is_stray(self, shell: Int, main: Int) -> Bool {
+spec fn LabeledMesh.is_stray(self, shell: Int, main: Int) -> Bool {
   are_opposed(@specks(shell), @specks(main)) and not @is_hollow(shell)
 }
 
-spec fn Shells.material(self, shell: Int) -> Int {
+spec fn LabeledMesh.material(self, shell: Int) -> Int {
   if @is_hollow(shell) { -@specks(shell).abs() } else { @specks(shell).abs() }
 }
 
 // The metal that a mesh needs: each shell in full, whichever way it faces, less the hollows.
 pub spec fn material_specks(triangles: [Triangle], shell_of: [Size]) -> Int {
-  range_list(0, triangles.size).sum(shell => Shells { triangles, shell_of }.material(shell))
+  range_list(0, triangles.size).sum(shell => LabeledMesh { triangles, shell_of }.material(shell))
 }
 
-// Counts and lists the shells of a watertight mesh. Fails if one faces the other way, unless it
-// lies in solid material and touches no other shell.
-pub fn survey(triangles: [Triangle]) -> Census {
-  spec mesh = Shells { triangles, shell_of: grouping.label(triangles) }
+// Lists the shells of a watertight mesh, apart from its scraps. Fails if one is a stray.
+pub fn survey(triangles: [Triangle]) -> List<Shell> {
+  spec mesh = LabeledMesh { triangles, shell_of: grouping.label(triangles) }
   claim if succeeds and not triangles.is_empty() {
     any main in 0..triangles.size {
       mesh.is_largest(main) and every shell in 0..triangles.size { not mesh.is_stray(shell, main) }
@@ -121,10 +126,9 @@ pub fn survey(triangles: [Triangle]) -> Census {
 
   shell_of = grouping.label(triangles)
   volumes = volumes_of(triangles, shell_of)
-  main = largest_of(volumes) else return Census { pieces: 0, hollows: 0, enclosing: [] }
+  main = largest_of(volumes) else return []
   prove main < triangles.size and mesh.is_largest(main)
   facing = volumes[main].sign()
-  pieces = volumes.count((_, enclosed) => enclosed.sign() * facing > 0)
   hollows = Set.of(volumes.keys().filter(shell => volumes[shell].sign() * facing < 0))
   prove every shell: Size {
     hollows.has(shell) == are_opposed(mesh.specks(shell), mesh.specks(main))
@@ -133,14 +137,10 @@ pub fn survey(triangles: [Triangle]) -> Census {
   if not hollows.is_empty() { check_hollows(triangles, shell_of, hollows, facing) }
   prove every shell in 0..triangles.size { not mesh.is_stray(shell, main) }
   proof only_hollows_take_away(mesh, main)
-  Census {
-    pieces,
-    hollows: hollows.size,
-    enclosing: without_scraps(triangles, shell_of, volumes, hollows),
-  }
+  build_shells(triangles, shell_of, volumes, hollows)
 }
 
-fn without_scraps(
+fn build_shells(
   triangles: [Triangle],
   shell_of: [Size],
   volumes: Map<Size, Integer>,
@@ -150,27 +150,20 @@ fn without_scraps(
     .filled_by(shell_of.size, at => Size(at))
     .group_by(at => shell_of[at])
     .filter_map((shell, members) => {
-      is_scrap =
-        volumes[shell].is_zero() and scrap.encloses_nothing(members.map(at => triangles[at]))
-      if is_scrap { none } else { Shell { members, is_hollow: hollows.has(shell) } }
+      if hollows.has(shell) { return Shell { kind: :hollow, members } }
+      if not volumes[shell].is_zero() { return Shell { kind: :piece, members } }
+      if scrap.encloses_nothing(members.map(at => triangles[at])) { return none }
+      Shell { kind: :balanced, members }
     })
 }
 
-// The box around some shells of a mesh.
-pub fn bounds_of(shells: [Shell], triangles: [Triangle]) -> Bounds {
-  require not shells.is_empty()
-
-  var box = bounds.of_triangle(triangles[shells[0].members[0]])
-  for shell in shells {
-    for at in shell.members { box = box.joined(bounds.of_triangle(triangles[at])) }
-  }
-
-  box
+pub fn Shell.bounds(self, triangles: [Triangle]) -> Bounds {
+  bounds.of_all(@members, at => bounds.of_triangle(triangles[at]))
 }
 
 fn volumes_of(triangles: [Triangle], shell_of: [Size]) -> Map<Size, Integer> {
   proved require shell_of.size == triangles.size
-  spec mesh = Shells { triangles, shell_of }
+  spec mesh = LabeledMesh { triangles, shell_of }
   claim every shell: Size { result.has(shell) == shell_of.has(shell) }
   claim every shell: Size { value_at(result, shell) == mesh.specks(shell) }
 
@@ -215,7 +208,7 @@ fn largest_of(volumes: Map<Size, Integer>) -> Size? {
 }
 
 fn check_hollows(triangles: [Triangle], shell_of: [Size], hollows: Set<Size>, facing: Int) {
-  spec mesh = Shells { triangles, shell_of }
+  spec mesh = LabeledMesh { triangles, shell_of }
   proved require shell_of.size == triangles.size and -1 <= facing <= 1
   proved require every shell in hollows {
     shell < triangles.size and are_opposed(mesh.specks(shell), facing)
@@ -259,7 +252,7 @@ fn touches_another(
   tree: Tree,
 ) -> Bool {
   proved require shell_of.size == triangles.size and indexes(tree, triangles)
-  claim result == Shells { triangles, shell_of }.touches_outsider(triangle, shell)
+  claim result == LabeledMesh { triangles, shell_of }.touches_outsider(triangle, shell)
 
   nearby = tree.meeting(bounds.of_triangle(triangle))
   proof all_nearby_are_found(tree, triangles, around(triangle), nearby)
@@ -274,7 +267,7 @@ fn winding_at(
   tree: Tree,
 ) -> Int {
   proved require shell_of.size == triangles.size and indexes(tree, triangles)
-  spec mesh = Shells { triangles, shell_of }
+  spec mesh = LabeledMesh { triangles, shell_of }
   claim result == mesh.winding(corner, shell)
 
   above = tree.meeting(Bounds { low: corner, high: Point { ..corner, z: max_coordinate } })

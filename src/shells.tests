@@ -1,9 +1,11 @@
 import random
-import ./shapes { box, cube, flipped, numbered, point }
+import ./shapes { box, cube, flipped, numbered, point, scraps, twisted_bar }
 
 fn hollow(low: Int, high: Int) -> List<Triangle> { flipped(cube(low, high)) }
 
-fn counts(census: Census) -> (Size, Size) { (census.pieces, census.hollows) }
+fn counts(shells: [Shell]) -> (Size, Size) {
+  (shells.count(shell => shell.kind == :piece), shells.count(shell => shell.kind == :hollow))
+}
 
 test "pieces and hollows are counted, even if the whole mesh is flipped" {
   (triangles, pieces, hollows) = each(
@@ -15,6 +17,11 @@ test "pieces and hollows are counted, even if the whole mesh is flipped" {
   )
   expect counts(survey(triangles)) == (pieces, hollows)
   expect counts(survey(flipped(triangles))) == (pieces, hollows)
+}
+
+test "a shell whose fold cancels the rest of it is no piece, and a scrap isn't listed" {
+  triangles = cube(-9, -1) + twisted_bar(60, 60) + scraps()[0]
+  expect survey(triangles).map(shell => shell.kind) == [:piece, :balanced]
 }
 
 test "a flipped shell is a stray unless it's clear inside" {

@@ -44,8 +44,8 @@ proof fn collapsed_one(t: Triangle, shift: Shift) {
 }
 
 proof fn collapsed_add_nothing(triangles: [Triangle], shift: Shift) {
-  claim signed_specks(surface_of(triangles)) == signed_specks(triangles)
-  claim surface_of(triangles).sum(t => swept(t, shift)) == triangles.sum(t => swept(t, shift))
+  claim signed_specks(uncollapsed(triangles)) == signed_specks(triangles)
+  claim uncollapsed(triangles).sum(t => swept(t, shift)) == triangles.sum(t => swept(t, shift))
 
   if triangles.last() is some(last) {
     collapsed_one(last, shift)

@@ -32,7 +32,7 @@ proof fn all_nearby_are_found(tree: Tree, triangles: [Triangle], place: Bounds, 
   permutation_has_same_items(found.map(at => Int(at)), near_to(triangles, place))
 }
 
-proof fn winding_in_any_order(mesh: Shells, corner: Point, shell: Int, above: [Size]) {
+proof fn winding_in_any_order(mesh: LabeledMesh, corner: Point, shell: Int, above: [Size]) {
   require is_permutation(above.map(at => Int(at)), near_to(mesh.triangles, ray_from(corner)))
   claim above.sum(at => mesh.crossing_of_outsider(at, corner, shell)) == mesh.winding(corner, shell)
 
@@ -43,17 +43,17 @@ proof fn winding_in_any_order(mesh: Shells, corner: Point, shell: Int, above: [S
   )
 }
 
-proof fn one_shell_has_it(mesh: Shells, at: Int, count: Int) {
+proof fn one_shell_has_it(mesh: LabeledMesh, at: Int, count: Int) {
   require 0 <= at < mesh.triangles.size and at < mesh.shell_of.size and count >= 0
   claim range_list(0, count).sum(shell => mesh.share(at, shell))
     == if mesh.shell_of[at] < count { determinant(mesh.triangles[at]) } else { 0 }
 }
 
-spec fn Shells.is_labeled(self) -> Bool {
+spec fn LabeledMesh.is_labeled(self) -> Bool {
   @shell_of.size == @triangles.size and every shell in @shell_of { shell < @triangles.size }
 }
 
-proof fn shells_add_up(mesh: Shells) {
+proof fn shells_add_up(mesh: LabeledMesh) {
   require mesh.is_labeled()
   claim range_list(0, mesh.triangles.size).sum(shell => mesh.specks(shell))
     == signed_specks(mesh.triangles)
@@ -74,7 +74,7 @@ proof fn shells_add_up(mesh: Shells) {
   )
 }
 
-proof fn only_hollows_take_away(mesh: Shells, main: Int) {
+proof fn only_hollows_take_away(mesh: LabeledMesh, main: Int) {
   require mesh.is_labeled() and mesh.is_largest(main)
   require every shell in 0..mesh.triangles.size { not mesh.is_stray(shell, main) }
   claim signed_specks(mesh.triangles).abs() >= material_specks(mesh.triangles, mesh.shell_of)
