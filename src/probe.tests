@@ -1,3 +1,4 @@
+import ./geometry { Point, Triangle }
 import ./shapes { box, cube, flipped, moved, point, scrambled, scraps, sloping_box, twisted_bar }
 
 fn faults_of(wax: [Triangle], cores: [List<Triangle>]) -> List<Fault> {
