@@ -6,7 +6,7 @@ import printf
 import ./charge { Job, Steps, core_specks, is_just_enough }
 import ./crucible { Crucible, is_exact_room }
 import ./mesh { MeshFile }
-import ./probe { misplaced_specks }
+import ./misplaced { misplaced_specks }
 import ./quantities {
   Allowance, Channel, Cone, Copies, CoreVolume, Density, LengthUnit, Capacity, ScaleStep,
   WeightUnit,
@@ -102,7 +102,7 @@ claim before print_report(_, _, job, steps, _) {
 // a thousandth of the casting was found.
 claim before print_report(_, _, job, _, _) {
   any read_meshes(_) returned meshes {
-    any probe.find_faults(searched) returned faults {
+    any misplaced.find_faults(searched) returned faults {
       searched == meshes and 1000 * misplaced_specks(faults) <= job.model.value() - core_specks(job)
     }
   }
@@ -192,7 +192,7 @@ fn run(options: Options) {
     if meshes.first() is some(wax) and cores_asked_for(options, meshes) < wax.solid.volume.value() {
       casting = wax.solid.volume.value() - cores_asked_for(options, meshes)
       print_report called
-        or any probe.find_faults(searched) returned faults {
+        or any misplaced.find_faults(searched) returned faults {
           searched == meshes and 1000 * misplaced_specks(faults) > casting
         }
         or any charge.work_out(job) returned steps {
@@ -232,8 +232,8 @@ fn run(options: Options) {
   }
 
   // Surfaces that are meant to be flush cross by a little, as their corners are rounded.
-  faults = probe.find_faults(meshes)
-  if probe.total(faults).mul_int(1000).compare(steps.casting) > 0 {
+  faults = misplaced.find_faults(meshes)
+  if misplaced.total(faults).mul_int(1000).compare(steps.casting) > 0 {
     fail failure(
       exit_refused,
       report.too_much_misplaced(faults, meshes, steps.casting, options.units),

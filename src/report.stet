@@ -5,7 +5,7 @@ import ./billionths
 import ./charge { Fraction, Job, Steps }
 import ./crucible { Crucible }
 import ./mesh { MeshFile }
-import ./probe { Cause, Fault }
+import ./misplaced { Cause, Fault }
 import ./quantities { Channel, CoreVolume, LengthUnit, WeightUnit }
 import ./volume { Volume }
 
@@ -162,9 +162,8 @@ pub fn too_much_misplaced(
   casting: Volume,
   unit: LengthUnit,
 ) -> Text {
-  var message =
-    "about {volume_text(probe.total(faults), unit)} is subtracted where there's no wax to take, "
-      + "which is more than a thousandth of the casting ({volume_text(casting, unit)}):"
+  var message = "about {volume_text(misplaced.total(faults), unit)} is subtracted where there's no wax to take, "
+    + "which is more than a thousandth of the casting ({volume_text(casting, unit)}):"
   var ranked = copy faults, names_a_core = false
   ranked.sort_with((a, b) => a.volume.compare(b.volume) > 0)
   for at, fault in ranked {

@@ -1,8 +1,10 @@
-// Estimates how much volume is taken away where there's no wax to take, by following a grid of
-// rays through the meshes. It's in floats, since it's no part of the charge.
+// The rules of misplaced volume, which is subtracted where there's no wax left to take: how much is
+// misplaced at a point, and which mesh is to blame.
 //
-// An exact test of whether surfaces cross wouldn't do. A core often lies flush with the wax, and
-// then crosses it by a rounding error, while one that just fills a hollow crosses nothing.
+// The amounts are estimates, from the points along a grid of rays. They're in floats, since they're
+// no part of the charge. An exact test of whether surfaces cross wouldn't do. A core often lies
+// flush with the wax, and then crosses it by a rounding error, while one that just fills a hollow
+// crosses nothing.
 import big { Integer }
 import ./mesh { MeshFile }
 import ./place { Place, model }
@@ -32,12 +34,7 @@ pub fn find_faults(meshes: [MeshFile]) -> List<Fault> {
   require not meshes.is_empty()
 
   var found = Map<Cause, F64>()
-  var tracker = Place.outside(meshes)
-  rays.scan(meshes, model, [], edit tracker, (place, specks) => {
-    // Besides the pieces' folds, a hollow that overlaps itself can take more than there is.
-    times = place.folds + max(-place.wax(), 0)
-    if times > 0 { found.get_or_insert(:fold, 0.0) += F64(times) * specks }
-  })
+  search_model(meshes, edit found)
 
   // The widest go first, so that an overlap is measured on the finer of its two cores' grids.
   cores = List
@@ -45,14 +42,7 @@ pub fn find_faults(meshes: [MeshFile]) -> List<Fault> {
     .sorted_by(core => -rays.footprint(meshes[core]))
   for at, core in cores {
     earlier = cores[..at].filter(other => extent(meshes[other]).meets(extent(meshes[core])))
-    rays.scan(meshes, core, [model] + earlier, edit tracker, (place, specks) => {
-      if place.taken_by(core) == 0 { return }
-      in_earlier = earlier.sum(other => place.taken_by(other))
-      times = times_misplaced(place.wax(), in_earlier, place.taken_by(core))
-      if times > 0 {
-        found.get_or_insert(blame(core, earlier, place), 0.0) += F64(times) * specks
-      }
-    })
+    search_core(meshes, core, earlier, edit found)
   }
 
   found.map((cause, specks) => Fault {
@@ -61,10 +51,39 @@ pub fn find_faults(meshes: [MeshFile]) -> List<Fault> {
   })
 }
 
+fn search_model(meshes: [MeshFile], edit found: Map<Cause, F64>) {
+  var tracker = Place.outside(meshes)
+  rays.scan(meshes, model, [], edit tracker, (place, specks) => {
+    times = misplaced_by_model(place)
+    if times > 0 { found.get_or_insert(:fold, 0.0) += F64(times) * specks }
+  })
+}
+
+fn search_core(meshes: [MeshFile], core: Size, earlier: [Size], edit found: Map<Cause, F64>) {
+  var tracker = Place.outside(meshes)
+  rays.scan(meshes, core, [model] + earlier, edit tracker, (place, specks) => {
+    times = misplaced_by_core(place, core, earlier)
+    if times > 0 {
+      found.get_or_insert(blame(place, core, earlier), 0.0) += F64(times) * specks
+    }
+  })
+}
+
+// How many of the model's own subtractions at a point are misplaced. Every fold is, whatever covers
+// it. A hollow that overlaps itself can also take more than there is, and is reported as a fold.
+fn misplaced_by_model(place: Place) -> Int { place.folds + max(-place.wax(), 0) }
+
+// How many of a core's subtractions at a point are misplaced, once the earlier cores have had
+// theirs.
+fn misplaced_by_core(place: Place, core: Size, earlier: [Size]) -> Int {
+  in_core = place.taken_by(core)
+  if in_core == 0 { return 0 }
+  times_misplaced(place.wax(), earlier.sum(other => place.taken_by(other)), in_core)
+}
+
 // Of all the subtractions at a point, those that find no wax.
 spec fn shortfall(in_wax: Int, in_cores: Int) -> Int { max(in_cores - in_wax, 0) }
 
-// How many of one core's subtractions at a point find no wax left.
 fn times_misplaced(in_wax: Int, in_earlier_cores: Int, in_core: Int) -> Int {
   require in_core >= 0
 
@@ -77,7 +96,7 @@ fn times_misplaced(in_wax: Int, in_earlier_cores: Int, in_core: Int) -> Int {
 }
 
 // Why a core finds no wax left at a point.
-fn blame(core: Size, earlier: [Size], place: Place) -> Cause {
+fn blame(place: Place, core: Size, earlier: [Size]) -> Cause {
   if place.wax() <= 0 { return :out_of_wax(core) }
   other = earlier.first_where(each => place.taken_by(each) > 0) else return :overlaps_itself(core)
   :overlap(min(core, other), max(core, other))

@@ -56,7 +56,7 @@ test "a block that's all outside the wax is measured to within 0.1%" (sides: [Si
   expect (found / F64(sides[0] * sides[1] * sides[2]) - 1.0).abs() < 0.001
 }
 
-test "the smallest core can be probed in the largest wax" {
+test "the smallest core can be searched in the largest wax" {
   speck = moved(cube(0, 1), p => Point { x: p.x.sign(), y: p.y.sign(), z: p.z.sign() })
   expect misplaced_units(speck, cube(-1_000_000_000, 1_000_000_000)) == 0.0
 }
