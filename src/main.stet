@@ -231,15 +231,7 @@ fn run(options: Options) {
     fail failure(exit_refused, report.cores_too_large(e.cores, job))
   }
 
-  // Surfaces that are meant to be flush cross by a little, as their corners are rounded.
-  faults = misplaced.find_faults(meshes)
-  if misplaced.total(faults).mul_int(1000).compare(steps.casting) > 0 {
-    fail failure(
-      exit_refused,
-      report.too_much_misplaced(faults, meshes, steps.casting, options.units),
-    )
-  }
-
+  check_misplaced(meshes, steps.casting, options.units)
   print_report(model, cores, job, steps, check_crucible(job, steps, options.crucible))
 }
 
@@ -247,6 +239,13 @@ fn volumes_of(cores: [Core]) -> List<Volume> {
   claim result.sum(core => core.value()) == cores.sum(core => specks_of(core))
 
   cores.map(core => core.volume())
+}
+
+fn check_misplaced(meshes: [MeshFile], casting: Volume, unit: LengthUnit) {
+  faults = misplaced.find_faults(meshes)
+  if misplaced.is_over_limit(faults, casting) {
+    fail failure(exit_refused, report.too_much_misplaced(faults, meshes, casting, unit))
+  }
 }
 
 fn check_crucible(job: Job, steps: Steps, given: Capacity?) -> Crucible? {

@@ -1,5 +1,5 @@
 // The rules of misplaced volume, which is subtracted where there's no wax left to take: how much is
-// misplaced at a point, and which mesh is to blame.
+// misplaced at a point, and which mesh is to blame, and how much a job may have.
 //
 // The amounts are estimates, from the points along a grid of rays. They're in floats, since they're
 // no part of the charge. An exact test of whether surfaces cross wouldn't do. A core often lies
@@ -26,6 +26,21 @@ pub fn total(faults: [Fault]) -> Volume {
   claim result.value() == misplaced_specks(faults)
 
   volume.total(faults.map(fault => fault.volume))
+}
+
+// A job may misplace one part in this many of its casting. It can't be none, since surfaces that
+// are meant to be flush cross by a little as their corners are rounded.
+const limit_one_in = 1000
+
+// A fault that's no more than a tenth of the limit is most likely just that rounding.
+const negligible_one_in = 10 * limit_one_in
+
+pub fn is_over_limit(faults: [Fault], casting: Volume) -> Bool {
+  total(faults).mul_int(limit_one_in).compare(casting) > 0
+}
+
+pub fn Fault.is_negligible(self, casting: Volume) -> Bool {
+  @volume.mul_int(negligible_one_in).compare(casting) <= 0
 }
 
 // Finds what's misplaced, however little. No subtraction is part of two faults, since each core is

@@ -154,8 +154,7 @@ fn room_text(room: Integer) -> Text {
   "room for {room.decimal()} {noun}"
 }
 
-// Gives the largest fault, and then each other that's over a tenth of the limit. That leaves out
-// the rounding of cores that are only flush.
+// Gives the largest fault, and then each other that isn't negligible.
 pub fn too_much_misplaced(
   faults: [Fault],
   meshes: [MeshFile],
@@ -167,7 +166,7 @@ pub fn too_much_misplaced(
   var ranked = copy faults, names_a_core = false
   ranked.sort_with((a, b) => a.volume.compare(b.volume) > 0)
   for at, fault in ranked {
-    if at > 0 and fault.volume.mul_int(10_000).compare(casting) <= 0 { break }
+    if at > 0 and fault.is_negligible(casting) { break }
     message += "\n  {volume_text(fault.volume, unit)} where {explain(fault.cause, meshes)}"
     if fault.cause is not :fold { names_a_core = true }
   }
