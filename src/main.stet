@@ -4,6 +4,7 @@ import cli
 import io
 import printf
 import ./charge { Job, Steps, core_specks, is_just_enough }
+import ./core { Core, specks_of }
 import ./crucible { Crucible, is_exact_room }
 import ./mesh { MeshFile }
 import ./misplaced { misplaced_specks }
@@ -11,7 +12,7 @@ import ./quantities {
   Allowance, Channel, Cone, Copies, CoreVolume, Density, LengthUnit, Capacity, ScaleStep,
   WeightUnit,
 }
-import ./report { Core, specks_of }
+import ./report
 import ./stl
 import ./volume { Volume }
 
@@ -203,15 +204,32 @@ fn run(options: Options) {
 
   meshes = read_meshes([options.model] + options.core)
   model = meshes[0]
+  cores = cores_for(options, meshes)
+  job = job_for(options, model, cores)
+  steps = charge.work_out(job) catch e {
+    fail failure(exit_refused, report.cores_too_large(e.cores, job))
+  }
+
+  check_misplaced(meshes, steps.casting, options.units)
+  print_report(model, cores, job, steps, check_crucible(job, steps, options.crucible))
+}
+
+// The meshed cores, and then those that are given by their volume.
+fn cores_for(options: Options, meshes: [MeshFile]) -> List<Core> {
+  require meshes.size > 0
+  claim result.sum(core => specks_of(core)) == cores_asked_for(options, meshes)
+
   meshed = meshes[1..].map(file => Core.meshed(file))
   given = options.core_volume.map(amount => Core.given(amount))
-  prove meshed.sum(core => specks_of(core)) == meshes[1..].sum(core => core.solid.volume.value())
-  prove given.sum(core => specks_of(core))
-    == options.core_volume.sum(core => core.cubic_units * 6_000_000_000_000_000_000)
-  cores = meshed + given
-  job = Job {
+  meshed + given
+}
+
+fn job_for(options: Options, model: MeshFile, cores: [Core]) -> Job {
+  claim core_specks(result) == cores.sum(core => specks_of(core))
+
+  Job {
     model: model.solid.volume,
-    cores: volumes_of(cores),
+    cores: cores.map(core => core.volume()),
     sprues: options.sprue,
     copies: options.copies.count,
     runners: options.runner,
@@ -223,22 +241,6 @@ fn run(options: Options) {
     melt_loss: options.melt_loss,
     scale_step: options.scale_step,
   }
-
-  prove core_specks(job) == cores.sum(core => specks_of(core))
-  prove core_specks(job) == cores_asked_for(options, meshes)
-  prove is_as_asked(job, options, meshes)
-  steps = charge.work_out(job) catch e {
-    fail failure(exit_refused, report.cores_too_large(e.cores, job))
-  }
-
-  check_misplaced(meshes, steps.casting, options.units)
-  print_report(model, cores, job, steps, check_crucible(job, steps, options.crucible))
-}
-
-fn volumes_of(cores: [Core]) -> List<Volume> {
-  claim result.sum(core => core.value()) == cores.sum(core => specks_of(core))
-
-  cores.map(core => core.volume())
 }
 
 fn check_misplaced(meshes: [MeshFile], casting: Volume, unit: LengthUnit) {

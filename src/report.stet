@@ -3,29 +3,12 @@ import big { Integer }
 import unicode
 import ./billionths
 import ./charge { Fraction, Job, Steps }
+import ./core { Core }
 import ./crucible { Crucible }
 import ./mesh { MeshFile }
 import ./misplaced { Cause, Fault }
-import ./quantities { Channel, CoreVolume, LengthUnit, WeightUnit }
+import ./quantities { Channel, LengthUnit, WeightUnit }
 import ./volume { Volume }
-
-pub type Core = meshed(MeshFile) | given(CoreVolume)
-
-pub spec fn specks_of(core: Core) -> Int {
-  match core {
-    :meshed(file) => file.solid.volume.value()
-    :given(amount) => amount.cubic_units * 6_000_000_000_000_000_000
-  }
-}
-
-pub fn Core.volume(self) -> Volume {
-  claim result.value() == specks_of(self)
-
-  match self {
-    :meshed(file) => file.solid.volume
-    :given(core) => volume.from_billionths(core.cubic_units)
-  }
-}
 
 spec fn with_three_places(thousandths: Int) -> [u8] {
   signed_decimal(thousandths / 1000) + "." + zero_padded(thousandths % 1000, 3)
