@@ -2,6 +2,7 @@
 // up.
 import big { Integer }
 import ./billionths
+import ./fraction { Fraction }
 import ./quantities {
   Allowance, Channel, Cone, Count, Density, LengthUnit, ScaleStep, WeightUnit, hundred_percent,
 }
@@ -266,9 +267,14 @@ fn metal_for(to_fill: Volume, job: Job) -> Metal {
   claim result.to_melt.numerator.value() * 1000 == to_fill.value() * solid_speck(job)
   claim result.to_melt.denominator.value() == left_of_a_thousandth(job)
 
-  before_cooling = Fraction.whole(to_fill).before_losing(job.shrinkage)
+  before_cooling = before_losing(Fraction.whole(to_fill), job.shrinkage)
   to_pour = weigh(before_cooling, job)
-  Metal { before_cooling, to_pour, to_melt: to_pour.before_losing(job.melt_loss) }
+  Metal { before_cooling, to_pour, to_melt: before_losing(to_pour, job.melt_loss) }
+}
+
+// The amount to start with, so that `left` remains after the loss.
+fn before_losing(left: Fraction, loss: Allowance) -> Fraction {
+  left.scaled(hundred_percent, hundred_percent - loss.percent)
 }
 
 // Works the other way, from a charge to the most specks that its whole steps fill.
@@ -335,35 +341,4 @@ fn weigh(specks: Fraction, job: Job) -> Fraction {
   in_cubic(specks, job.length_unit, job.density.per_cubic)
     .scaled(job.density.amount, billionths.one)
     .scaled(job.density.weight.micrograms, job.weight_unit.micrograms)
-}
-
-// An exact amount.
-pub data Fraction { numerator: Integer, denominator: Integer } where denominator.sign() > 0
-
-pub fn Fraction.whole(numerator: Integer) -> Fraction {
-  Fraction { numerator, denominator: Integer.from_int(1) }
-}
-
-pub fn Fraction.scaled(self, times: i128, over: i128) -> Fraction {
-  require over > 0
-  claim result.numerator.value() == @numerator.value() * times
-  claim result.denominator.value() == @denominator.value() * over
-
-  Fraction {
-    numerator: @numerator.mul(Integer.from_i128(times)),
-    denominator: @denominator.mul(Integer.from_i128(over)),
-  }
-}
-
-// The amount to start with, so that this much is left after the loss.
-fn Fraction.before_losing(self, loss: Allowance) -> Fraction {
-  @scaled(hundred_percent, hundred_percent - loss.percent)
-}
-
-pub fn Fraction.thousandths(self, rounding: Round) -> Integer { @scaled(1000, 1).rounded(rounding) }
-
-pub fn Fraction.rounded(self, rounding: Round) -> Integer {
-  claim big.is_rounded_quotient(result.value(), @numerator.value(), @denominator.value(), rounding)
-
-  @numerator.div_rounded(@denominator, rounding) else panic("a denominator is above 0")
 }

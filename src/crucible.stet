@@ -1,7 +1,8 @@
 // Works out how many copies a crucible has room for.
 import big { Integer }
 import ./billionths
-import ./charge { Fraction, Job, Steps, is_worked_out, least_charge, tree_specks }
+import ./charge { Job, Steps, is_worked_out, least_charge, tree_specks }
+import ./fraction { Fraction }
 import ./quantities { Capacity, WeightUnit }
 
 pub data Crucible { capacity: Capacity, room: Integer }

@@ -2,9 +2,10 @@
 import big { Integer }
 import unicode
 import ./billionths
-import ./charge { Fraction, Job, Steps }
+import ./charge { Job, Steps }
 import ./core { Core }
 import ./crucible { Crucible }
+import ./fraction { Fraction }
 import ./mesh { MeshFile }
 import ./misplaced { Cause, Fault }
 import ./quantities { Channel, LengthUnit, WeightUnit }
