@@ -24,8 +24,9 @@ pub data Job {
   scale_step: ScaleStep?,
 }
 
-// Volumes are in specks, and weights are in the job's unit.
-pub data Steps {
+// Each stage from the casting to the charge. Volumes are in specks, and weights are in the job's
+// unit.
+pub data Working {
   casting: Volume,
   each_copy: Volume,
   all_copies: Volume,
@@ -196,15 +197,15 @@ spec fn solid_speck(job: Job) -> Int {
   cubed(job.length_unit.micrometres) * density * other_divisors
 }
 
-// The steps that a crucible's room is worked from are this job's.
-pub spec fn is_worked_out(job: Job, steps: Steps) -> Bool {
-  steps.charge_thousandths.value() == least_charge(job, tree_specks(job, job.copies))
-    and steps.each_copy.value() == copy_specks(job)
-    and steps.each_copy.value() > 0
-    and steps.shared_channels.value() == shared_specks(job)
+// The stages that a crucible's room is worked from are this job's.
+pub spec fn is_worked_out(job: Job, working: Working) -> Bool {
+  working.charge_thousandths.value() == least_charge(job, tree_specks(job, job.copies))
+    and working.each_copy.value() == copy_specks(job)
+    and working.each_copy.value() > 0
+    and working.shared_channels.value() == shared_specks(job)
 }
 
-pub fn work_out(job: Job) -> Steps {
+pub fn work_out(job: Job) -> Working {
   claim fails == (core_specks(job) >= job.model.value())
   claim if succeeds { is_worked_out(job, result) }
   claim if succeeds { is_just_enough(job, result.charge_thousandths.value()) }
@@ -237,7 +238,7 @@ pub fn work_out(job: Job) -> Steps {
     to_fill.value(),
     charge_thousandths.value() - step_thousandths(job),
   )
-  Steps {
+  Working {
     casting,
     each_copy,
     all_copies,

@@ -1,7 +1,7 @@
 // Works out how many copies a crucible has room for.
 import big { Integer }
 import ./billionths
-import ./charge { Job, Steps, is_worked_out, least_charge, tree_specks }
+import ./charge { Job, Working, is_worked_out, least_charge, tree_specks }
 import ./fraction { Fraction }
 import ./quantities { Capacity, WeightUnit }
 
@@ -24,18 +24,18 @@ pub spec fn is_exact_room(job: Job, room: Int, capacity: Capacity) -> Bool {
 }
 
 // The most copies that would fit with the job's runners, cup and step.
-pub fn room_for(job: Job, steps: Steps, capacity: Capacity) -> Integer {
-  proved require is_worked_out(job, steps)
+pub fn room_for(job: Job, working: Working, capacity: Capacity) -> Integer {
+  proved require is_worked_out(job, working)
   claim is_exact_room(job, result.value(), capacity)
   claim (job.copies <= result.value()) == would_fit(job, job.copies, capacity)
 
   largest = largest_charge(capacity, job.weight_unit)
   fillable = charge.most_filled_by(job, largest)
-  for_copies = fillable.sub(steps.shared_channels)
+  for_copies = fillable.sub(working.shared_channels)
   room = if for_copies.sign() < 0 {
     Integer.from_int(0)
   } else {
-    Fraction { numerator: for_copies, denominator: steps.each_copy }.rounded(:floor)
+    Fraction { numerator: for_copies, denominator: working.each_copy }.rounded(:floor)
   }
 
   proof fits_by_volume(job, room.value(), capacity, largest.value(), fillable.value())

@@ -3,7 +3,7 @@ import big { Integer }
 import cli
 import io
 import printf
-import ./charge { Job, Steps, core_specks, is_just_enough }
+import ./charge { Job, Working, core_specks, is_just_enough }
 import ./core { Core, specks_of }
 import ./crucible { Crucible, is_exact_room }
 import ./mesh { MeshFile }
@@ -80,9 +80,9 @@ spec fn cores_asked_for(options: Options, meshes: [MeshFile]) -> Int {
     + options.core_volume.sum(core => core.cubic_units * 6_000_000_000_000_000_000)
 }
 
-spec fn overfills_crucible(options: Options, steps: Steps) -> Bool {
+spec fn overfills_crucible(options: Options, working: Working) -> Bool {
   options.crucible is some(capacity)
-    and not crucible.holds(capacity, steps.charge_thousandths.value(), options.weight_units)
+    and not crucible.holds(capacity, working.charge_thousandths.value(), options.weight_units)
 }
 
 // A report is printed only for the job on the command line, once all of its files have been read.
@@ -95,8 +95,8 @@ claim before print_report(_, _, job, _, _) {
   }
 }
 
-claim before print_report(_, _, job, steps, _) {
-  core_specks(job) < job.model.value() and is_just_enough(job, steps.charge_thousandths.value())
+claim before print_report(_, _, job, working, _) {
+  core_specks(job) < job.model.value() and is_just_enough(job, working.charge_thousandths.value())
 }
 
 // Nor is one printed until all the meshes have been searched for misplaced volume, and no more than
@@ -111,9 +111,9 @@ claim before print_report(_, _, job, _, _) {
 
 // No report gives a charge that's more than the crucible holds, and the room that it gives is
 // exact.
-claim before print_report(_, _, _, steps, pot) {
+claim before print_report(_, _, _, working, pot) {
   any cli.read<Options>(_, _, _, _, _) returned options {
-    not overfills_crucible(options, steps) and pot?.capacity == options.crucible
+    not overfills_crucible(options, working) and pot?.capacity == options.crucible
   }
 }
 
@@ -196,8 +196,8 @@ fn run(options: Options) {
         or any misplaced.find_faults(searched) returned faults {
           searched == meshes and 1000 * misplaced_specks(faults) > casting
         }
-        or any charge.work_out(job) returned steps {
-          is_as_asked(job, options, meshes) and overfills_crucible(options, steps)
+        or any charge.work_out(job) returned working {
+          is_as_asked(job, options, meshes) and overfills_crucible(options, working)
         }
     }
   }
@@ -206,12 +206,12 @@ fn run(options: Options) {
   model = meshes[0]
   cores = cores_for(options, meshes)
   job = job_for(options, model, cores)
-  steps = charge.work_out(job) catch e {
+  working = charge.work_out(job) catch e {
     fail failure(exit_refused, report.cores_too_large(e.cores, job))
   }
 
-  check_misplaced(meshes, steps.casting, options.units)
-  print_report(model, cores, job, steps, check_crucible(job, steps, options.crucible))
+  check_misplaced(meshes, working.casting, options.units)
+  print_report(model, cores, job, working, check_crucible(job, working, options.crucible))
 }
 
 // The meshed cores, and then those that are given by their volume.
@@ -250,30 +250,30 @@ fn check_misplaced(meshes: [MeshFile], casting: Volume, unit: LengthUnit) {
   }
 }
 
-fn check_crucible(job: Job, steps: Steps, given: Capacity?) -> Crucible? {
-  proved require charge.is_worked_out(job, steps)
+fn check_crucible(job: Job, working: Working, given: Capacity?) -> Crucible? {
+  proved require charge.is_worked_out(job, working)
 
   capacity = try given
-  pot = Crucible { capacity, room: crucible.room_for(job, steps, capacity) }
+  pot = Crucible { capacity, room: crucible.room_for(job, working, capacity) }
   if pot.room.compare(Integer.from_int(job.copies)) < 0 {
-    fail failure(exit_refused, report.too_heavy(job, steps, pot))
+    fail failure(exit_refused, report.too_heavy(job, working, pot))
   }
 
   pot
 }
 
-fn print_report(model: MeshFile, cores: [Core], job: Job, steps: Steps, pot: Crucible?) {
-  proved require steps.charge_thousandths.value() >= 0
+fn print_report(model: MeshFile, cores: [Core], job: Job, working: Working, pot: Crucible?) {
+  proved require working.charge_thousandths.value() >= 0
   claim if succeeds {
     io.printed() is some(output)
-      and output.contains(report.charge_line(steps.charge_thousandths.value(), job.weight_unit))
+      and output.contains(report.charge_line(working.charge_thousandths.value(), job.weight_unit))
   }
 
   claim if succeeds and pot is some(given) {
     io.printed() is some(output) and output.contains(report.room_words(given.room.value()))
   }
 
-  io.with_stdout(add => add(report.text(model, cores, job, steps, pot))) catch e {
+  io.with_stdout(add => add(report.text(model, cores, job, working, pot))) catch e {
     fail failure(exit_output_lost, "the output is incomplete: {e.text()}")
   }
 }

@@ -1,8 +1,8 @@
-// Lays out the steps from the model to the charge.
+// Lays out the report, with a row for each stage from the model to the charge, and the refusals.
 import big { Integer }
 import unicode
 import ./billionths
-import ./charge { Job, Steps }
+import ./charge { Job, Working }
 import ./core { Core }
 import ./crucible { Crucible }
 import ./fraction { Fraction }
@@ -22,9 +22,9 @@ pub spec fn charge_line(thousandths: Int, unit: WeightUnit) -> [u8] {
 // How a report or a refusal gives the room, up to the word for copies.
 pub spec fn room_words(room: Int) -> [u8] { "room for " + signed_decimal(room) + " " }
 
-pub fn text(model: MeshFile, cores: [Core], job: Job, steps: Steps, pot: Crucible?) -> Text {
-  proved require steps.charge_thousandths.value() >= 0
-  claim result.bytes.contains(charge_line(steps.charge_thousandths.value(), job.weight_unit))
+pub fn text(model: MeshFile, cores: [Core], job: Job, working: Working, pot: Crucible?) -> Text {
+  proved require working.charge_thousandths.value() >= 0
+  claim result.bytes.contains(charge_line(working.charge_thousandths.value(), job.weight_unit))
   claim if pot is some(given) { result.bytes.contains(room_words(given.room.value())) }
 
   unit = job.length_unit
@@ -38,24 +38,24 @@ pub fn text(model: MeshFile, cores: [Core], job: Job, steps: Steps, pot: Crucibl
     rows.push(volume_row("- Core", source, core.volume(), unit))
   }
 
-  rows.push(volume_row("= Casting", "", steps.casting, unit))
-  rows.append(tree_rows(job, steps))
+  rows.push(volume_row("= Casting", "", working.casting, unit))
+  rows.append(tree_rows(job, working))
 
   weight_unit = job.weight_unit.name
-  to_melt = decimal(steps.to_melt.thousandths(:ceiling))
+  to_melt = decimal(working.to_melt.thousandths(:ceiling))
   rows.append([
-    volume_row("= To fill", "", steps.to_fill, unit),
-    fraction_row("With shrinkage", "/ (100% - {job.shrinkage})", steps.before_cooling, unit),
+    volume_row("= To fill", "", working.to_fill, unit),
+    fraction_row("With shrinkage", "/ (100% - {job.shrinkage})", working.before_cooling, unit),
     [
       "Weight to pour",
       "x {job.density}",
-      decimal(steps.to_pour.thousandths(:ceiling)),
+      decimal(working.to_pour.thousandths(:ceiling)),
       weight_unit,
     ],
     ["With melt loss", "/ (100% - {job.melt_loss})", to_melt, weight_unit],
   ])
 
-  to_weigh = decimal(steps.charge_thousandths)
+  to_weigh = decimal(working.charge_thousandths)
   if job.scale_step is some(step) {
     rows.push(["For the scale", "in steps of {step} {weight_unit}", to_weigh, weight_unit])
   }
@@ -72,13 +72,13 @@ pub fn text(model: MeshFile, cores: [Core], job: Job, steps: Steps, pot: Crucibl
   report
 }
 
-// The steps between one casting and all that's to be filled.
-fn tree_rows(job: Job, steps: Steps) -> List<List<Text>> {
+// The rows between one casting and all that's to be filled.
+fn tree_rows(job: Job, working: Working) -> List<List<Text>> {
   unit = job.length_unit
   var rows = job.sprues.map(sprue => channel_row("+ Sprue", sprue, unit))
   if job.copies > 1 {
-    rows.push(volume_row("= Each copy", "", steps.each_copy, unit))
-    rows.push(volume_row("All copies", "x {job.copies}", steps.all_copies, unit))
+    rows.push(volume_row("= Each copy", "", working.each_copy, unit))
+    rows.push(volume_row("All copies", "x {job.copies}", working.all_copies, unit))
   }
 
   for runner in job.runners { rows.push(channel_row("+ Runner", runner, unit)) }
@@ -126,10 +126,10 @@ pub fn cores_too_large(cores: Volume, job: Job) -> Text {
   "the cores ({taken}) would use up the whole model ({volume_text(job.model, job.length_unit)})"
 }
 
-pub fn too_heavy(job: Job, steps: Steps, pot: Crucible) -> Text {
+pub fn too_heavy(job: Job, working: Working, pot: Crucible) -> Text {
   claim result.bytes.contains(room_words(pot.room.value()))
 
-  "the tree needs {decimal(steps.charge_thousandths)} {job.weight_unit.name}, but the crucible "
+  "the tree needs {decimal(working.charge_thousandths)} {job.weight_unit.name}, but the crucible "
     + "holds {pot.capacity}, which is {room_text(pot.room)}"
 }
 
@@ -178,19 +178,19 @@ table shown_unit(unit: LengthUnit) -> LengthUnit {
   :inch                                => :inch
 }
 
-fn channel_row(step: Str, channel: Channel, unit: LengthUnit) -> List<Text> {
+fn channel_row(label: Str, channel: Channel, unit: LengthUnit) -> List<Text> {
   count = if channel.count == 1 { "" } else { "{channel.count}, each " }
   length = billionths.text(channel.cone.length)
   size = "{count}{length} {unit} long, {channel.cone.diameters_text(" to ")} {unit} across"
-  volume_row(step, size, charge.channel_volume(channel), unit)
+  volume_row(label, size, charge.channel_volume(channel), unit)
 }
 
-fn volume_row(step: Str, detail: Str, specks: Volume, unit: LengthUnit) -> List<Text> {
-  fraction_row(step, detail, Fraction.whole(specks), unit)
+fn volume_row(label: Str, detail: Str, specks: Volume, unit: LengthUnit) -> List<Text> {
+  fraction_row(label, detail, Fraction.whole(specks), unit)
 }
 
-fn fraction_row(step: Str, detail: Str, specks: Fraction, unit: LengthUnit) -> List<Text> {
-  [step, detail, volume_number(specks, unit), "{shown_unit(unit)}3"]
+fn fraction_row(label: Str, detail: Str, specks: Fraction, unit: LengthUnit) -> List<Text> {
+  [label, detail, volume_number(specks, unit), "{shown_unit(unit)}3"]
 }
 
 fn volume_text(specks: Volume, unit: LengthUnit) -> Text {

@@ -5,7 +5,7 @@ import ../shapes { box, cube, point, stl_text }
 import ./by_hand { Order, figures_by_hand, run_order }
 
 // By hand: (1000 - 512 - 8 + 3 pi + 0.72 pi) / 0.955 * 8.8 / 0.95 = 4769.18 g.
-test "each step is shown" with scenarios {
+test "each stage is shown" with scenarios {
   with_tool(() => {
     extras = "--core core.stl --core-volume 8000 --sprue 120x10 --sprue 80x6"
     expect run_command("model.stl {bronze} {extras}") == CommandResult {
