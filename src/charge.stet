@@ -62,23 +62,8 @@ pub fn work_out(job: Job) -> Working {
   all_copies = each_copy.mul_int(job.copies)
   shared_channels = shared_volume(job)
   to_fill = all_copies.add(shared_channels)
-  prove each_copy.value() == copy_specks(job)
-  prove to_fill.value() == tree_specks(job, job.copies)
-  prove to_fill.value() > 0
   Metal { before_cooling, to_pour, to_melt } = metal_for(to_fill, job)
-  prove to_melt.numerator.value() > 0
-  least = to_melt.thousandths(:ceiling)
-  proof fills_from_least_metal(job, to_fill.value(), least.value())
-  proof fills_from_least_metal(job, to_fill.value(), least.value() - 1)
-  prove least.value() == least_metal(job, to_fill.value())
-  charge_thousandths = to_whole_steps(least, job, :ceiling)
-  prove charge_thousandths.value() == least_charge(job, to_fill.value())
-  proof fills_from_least_metal(job, to_fill.value(), charge_thousandths.value())
-  proof fills_from_least_metal(
-    job,
-    to_fill.value(),
-    charge_thousandths.value() - step_thousandths(job),
-  )
+  charge_thousandths = charge_for(to_melt, job)
   Working {
     casting,
     each_copy,
@@ -90,6 +75,21 @@ pub fn work_out(job: Job) -> Working {
     to_melt,
     charge_thousandths,
   }
+}
+
+// Rounds the exact weight that the whole tree needs up to a thousandth, and then to a step.
+fn charge_for(to_melt: Fraction, job: Job) -> Integer {
+  spec specks = tree_specks(job, job.copies)
+  proved require to_melt.numerator.value() * 1000 == specks * solid_speck(job)
+  proved require to_melt.denominator.value() == left_of_a_thousandth(job)
+  claim result.value() == least_charge(job, specks)
+  claim is_just_enough(job, result.value())
+  claim if specks > 0 { result.value() > 0 }
+
+  least = to_melt.thousandths(:ceiling)
+  proof ceiling_is_least_metal(job, specks, least.value())
+  proof least_charge_is_just_enough(job)
+  to_whole_steps(least, job, :ceiling)
 }
 
 // Rounds a count of thousandths to one that the scale can weigh.

@@ -7,6 +7,30 @@ proof fn fills_from_least_metal(job: Job, specks: Int, thousandths: Int) {
     == (thousandths * left_of_a_thousandth(job) >= specks * solid_speck(job))
 }
 
+proof fn ceiling_is_least_metal(job: Job, specks: Int, least: Int) {
+  require big.is_rounded_quotient(
+    least,
+    specks * solid_speck(job),
+    left_of_a_thousandth(job),
+    :ceiling,
+  )
+  claim least == least_metal(job, specks)
+
+  fills_from_least_metal(job, specks, least)
+  fills_from_least_metal(job, specks, least - 1)
+}
+
+proof fn least_charge_is_just_enough(job: Job) {
+  spec specks = tree_specks(job, job.copies)
+  spec least = least_charge(job, specks)
+  claim is_just_enough(job, least)
+  claim if specks > 0 { least > 0 }
+
+  fills_from_least_metal(job, specks, 0)
+  fills_from_least_metal(job, specks, least)
+  fills_from_least_metal(job, specks, least - step_thousandths(job))
+}
+
 spec fn down_to_step(amount: Int, step: Int) -> Int {
   opaque
 
