@@ -4,12 +4,12 @@
 The optional argument is the number of rings. Each shell has about 4 * rings^2 triangles.
 """
 import math
-import os
-import subprocess
 import sys
 
+from support import run, write_stl
+
 RINGS = int(sys.argv[1]) if len(sys.argv) > 1 else 150
-OPTIONS = "--units mm --density 8.8g/cm3 --shrinkage 4% --melt-loss 5% --weight-units g".split()
+OPTIONS = "--units mm --density 8.8g/cm3 --shrinkage 4% --melt-loss 5% --weight-units g"
 
 
 def sphere(radius):
@@ -19,8 +19,7 @@ def sphere(radius):
     def corner(ring, step):
         down, around = math.pi * ring / RINGS, math.pi * step / RINGS
         across = radius * math.sin(down)
-        point = (across * math.cos(around), across * math.sin(around), radius * math.cos(down))
-        return "%e %e %e" % point
+        return across * math.cos(around), across * math.sin(around), radius * math.cos(down)
 
     rows = [[corner(ring, step) for step in range(2 * RINGS + 1)] for ring in range(RINGS + 1)]
     for upper, lower in zip(rows, rows[1:]):
@@ -29,17 +28,13 @@ def sphere(radius):
             yield upper[step], lower[step + 1], upper[step + 1]
 
 
-def run(name, triangles):
-    facet = "facet normal 0 0 0\nouter loop\nvertex %s\nvertex %s\nvertex %s\nendloop\nendfacet\n"
-    with open(name, "w") as file:
-        file.write("solid\n")
-        file.writelines(facet % triangle for triangle in triangles)
-        file.write("endsolid\n")
-    return subprocess.run([os.environ["PROGRAM"], name, *OPTIONS], capture_output=True, text=True)
+def run_model(name, triangles):
+    write_stl(name, triangles, "%e")
+    return run(f"{name} {OPTIONS}")
 
 
 outside = list(sphere(200))
-ran = run("ball.stl", outside + [(a, c, b) for a, b, c in sphere(196)])
+ran = run_model("ball.stl", outside + [(a, c, b) for a, b, c in sphere(196)])
 assert ran.returncode == 0, ran.stderr[:1000]
 assert "1 hollow" in ran.stdout, ran.stdout
 
@@ -50,6 +45,6 @@ assert math.isclose(charge, cubic_cm * 8.8 / 0.96 / 0.95, rel_tol=1e-5), ran.std
 
 # Keeping one triangle of each pair leaves every edge open.
 loose = outside[4 * RINGS :: 2]
-ran = run("sieve.stl", loose[: -2 * RINGS])
+ran = run_model("sieve.stl", loose[: -2 * RINGS])
 assert ran.returncode == 1 and ran.stdout == "", ran.stdout
 assert ran.stderr.count(": open,") == 3 * (len(loose) - 2 * RINGS), ran.stderr[:1000]

@@ -4,10 +4,10 @@
 Those triangles' boxes meet thousands of others, and the check of a hollow looks at each such pair.
 """
 import math
-import os
-import subprocess
 
-OPTIONS = "--units mm --density 1g/cm3 --shrinkage 0% --melt-loss 0% --weight-units g".split()
+from support import run, write_stl
+
+OPTIONS = "--units mm --density 1g/cm3 --shrinkage 0% --melt-loss 0% --weight-units g"
 SIDES = 3000
 TIME_LIMIT = 20
 
@@ -37,15 +37,8 @@ def enclosed(profile):
 
 def check(name, outside, inside, tilt, scale):
     triangles = [*turned(outside), *turned(inside[::-1])]
-    with open(name, "w") as file:
-        file.write("solid\n")
-        for triangle in triangles:
-            corners = "".join("vertex %e %e %e\n" % posed(c, tilt, scale) for c in triangle)
-            file.write(f"facet normal 0 0 0\nouter loop\n{corners}endloop\nendfacet\n")
-        file.write("endsolid\n")
-
-    command = [os.environ["PROGRAM"], name, *OPTIONS]
-    ran = subprocess.run(command, capture_output=True, text=True, timeout=TIME_LIMIT)
+    write_stl(name, ([posed(c, tilt, scale) for c in triangle] for triangle in triangles), "%e")
+    ran = run(f"{name} {OPTIONS}", TIME_LIMIT)
     assert ran.returncode == 0, ran.stderr[:1000]
     assert "1 hollow" in ran.stdout and "Warning" not in ran.stdout, ran.stdout
     charge = float(ran.stdout.split("Charge: ")[1].split()[0])
