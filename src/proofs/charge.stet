@@ -16,7 +16,6 @@ proof fn ceiling_is_least_metal(job: Job, specks: Int, least: Int) {
   )
   claim least == least_metal(job, specks)
 
-  fills_from_least_metal(job, specks, least)
   fills_from_least_metal(job, specks, least - 1)
 }
 
@@ -26,7 +25,6 @@ proof fn least_charge_is_just_enough(job: Job) {
   claim is_just_enough(job, least)
   claim if specks > 0 { least > 0 }
 
-  fills_from_least_metal(job, specks, 0)
   fills_from_least_metal(job, specks, least)
   fills_from_least_metal(job, specks, least - step_thousandths(job))
 }
