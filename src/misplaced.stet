@@ -1,5 +1,5 @@
 // The rules of misplaced volume, which is subtracted where there's no wax left to take: how much is
-// misplaced at a point, and which mesh is to blame, and how much a job may have.
+// misplaced at a point, which mesh is to blame, and how much a job may have.
 //
 // The amounts are estimates, from the points along a grid of rays. They're in floats, since they're
 // no part of the charge. An exact test of whether surfaces cross wouldn't do. A core often lies

@@ -2,9 +2,9 @@ import ./geometry { Point, Triangle }
 import ./shapes { box, cube, flipped, moved, point, scrambled, scraps, sloping_box, twisted_bar }
 
 fn faults_of(wax: [Triangle], cores: [List<Triangle>]) -> List<Fault> {
-  find_faults(([copy wax] + cores).map(surface => MeshFile {
+  find_faults(([copy wax] + cores).map(triangles => MeshFile {
     name: "",
-    solid: mesh.measure(surface),
+    solid: mesh.measure(triangles),
   }))
 }
 

@@ -18,7 +18,7 @@ type Extent = Int where 1 <= it <= 3
 type Crowd = List<[(Start, Extent); 3]> where 2 <= it.size <= 4
 
 // A box that starts somewhere in the ring's slab, and the lowest corner of each of its unit cubes.
-data Block { surface: List<Triangle>, cells: List<[Int; 3]> }
+data Block { triangles: List<Triangle>, cells: List<[Int; 3]> }
 
 fn Block.new(spans: [(Start, Extent); 3]) -> Block {
   [x, y, z] = spans
@@ -30,7 +30,7 @@ fn Block.new(spans: [(Start, Extent); 3]) -> Block {
   }
 
   Block {
-    surface: box(point(x.0, y.0, z.0 % 4), point(x.0 + x.1, y.0 + y.1, z.0 % 4 + z.1)),
+    triangles: box(point(x.0, y.0, z.0 % 4), point(x.0 + x.1, y.0 + y.1, z.0 % 4 + z.1)),
     cells,
   }
 }
@@ -174,8 +174,8 @@ test "a core is refused just if it takes away wax that isn't there, though it ma
   core = Block(spans)
   is_all_in_wax = core.cells.all(is_in_hollow_ring)
   with_tool(() => {
-    expect misplaces_too_much_in_pose(hollow_ring(), [core.surface], seed) == not is_all_in_wax
-    expect misplaces_too_much_in_pose(hollow_ring(), [flipped(core.surface)], seed)
+    expect misplaces_too_much_in_pose(hollow_ring(), [core.triangles], seed) == not is_all_in_wax
+    expect misplaces_too_much_in_pose(hollow_ring(), [flipped(core.triangles)], seed)
       == not is_all_in_wax
   })
 }
@@ -190,7 +190,7 @@ test "a job is refused just if over a thousandth is misplaced, with each subtrac
   subtracted = blocks.flat_map(block => block.cells)
   misplaced = subtracted.size - Set.of(subtracted.filter(is_in_hollow_ring)).size
   wax = hollow_ring() + cube(20, 70)
-  cores = blocks.map(block => block.surface)
+  cores = blocks.map(block => block.triangles)
   with_tool(() => {
     for casting in [1 + 950 * misplaced, 1 + 1050 * misplaced] {
       given = "--core-volume {504 + 125_000 - subtracted.size - casting}"

@@ -29,14 +29,6 @@ proof fn least_charge_is_just_enough(job: Job) {
   fills_from_least_metal(job, specks, least - step_thousandths(job))
 }
 
-spec fn down_to_step(amount: Int, step: Int) -> Int {
-  opaque
-
-  require step > 0
-
-  amount.floor_div(step) * step
-}
-
 // An amount that's rounded up stays within a limit just if it's within the limit's whole steps.
 proof fn fits_by_whole_steps(amount: Int, limit: Int, step: Int) {
   require step > 0

@@ -131,6 +131,14 @@ spec fn up_to_step(amount: Int, step: Int) -> Int {
   amount.ceil_div(step) * step
 }
 
+spec fn down_to_step(amount: Int, step: Int) -> Int {
+  opaque
+
+  require step > 0
+
+  amount.floor_div(step) * step
+}
+
 // The stages that a crucible's room is worked from are this job's.
 pub spec fn is_worked_out(job: Job, working: Working) -> Bool {
   working.charge_thousandths.value() == least_charge(job, tree_specks(job, job.copies))
