@@ -145,7 +145,8 @@ pub fn too_much_misplaced(
   casting: Volume,
   unit: LengthUnit,
 ) -> Text {
-  var message = "about {volume_text(misplaced.total(faults), unit)} is subtracted where there's no wax to take, "
+  amount = volume_text(misplaced.total(faults), unit)
+  var message = "about {amount} is subtracted where there's no wax to take, "
     + "which is more than a thousandth of the casting ({volume_text(casting, unit)}):"
   var ranked = copy faults, names_a_core = false
   ranked.sort_with((a, b) => a.volume.compare(b.volume) > 0)
